@@ -1,0 +1,46 @@
+// The ways in which a call is refused, and their messages.
+
+import ./family { Family, allowed_outcomes }
+
+// Rows are numbered from 1, and listed in order.
+pub type InputError =
+  | no_rows
+  | impossible_outcomes(Family, List<Int>)
+  | repeated_name(Text)
+  | wrong_predictor_length(Text, Length)
+  | predictor_not_finite(Text, List<Int>)
+  | wrong_exposure_length(Length)
+  | impossible_exposures(List<Int>)
+
+pub data Length { expected: Int, found: Int }
+
+InputError is Shown {
+  fn text(self) -> Text {
+    match self {
+      :no_rows => "there are no rows to fit"
+      :impossible_outcomes(family, rows) =>
+        "a {family.name} outcome must be {allowed_outcomes(family)}, but isn't in {row_list(rows)}"
+      :repeated_name(name) => "the predictor '{name}' is given more than once"
+      :wrong_predictor_length(name, length) => "the predictor '{name}' has {mismatch(length)}"
+      :predictor_not_finite(name, rows) =>
+        "the predictor '{name}' isn't a finite number in {row_list(rows)}"
+      :wrong_exposure_length(length) => "the exposures have {mismatch(length)}"
+      :impossible_exposures(rows) =>
+        "an exposure must be a finite number above 0, but isn't in {row_list(rows)}"
+    }
+  }
+}
+
+// This only shortens a message. The failure itself holds every row.
+const rows_in_message = 10
+
+fn row_list(rows: [Int]) -> Text {
+  noun = if rows.size == 1 { "row" } else { "rows" }
+  numbers = rows.first_items(rows_in_message).map(row => "{row}").join(", ")
+  if rows.size <= rows_in_message { return "{noun} {numbers}" }
+  "{noun} {numbers} and {rows.size - rows_in_message} more"
+}
+
+fn mismatch(length: Length) -> Text {
+  "{length.found.with_noun("value", "values")} for {length.expected.with_noun("row", "rows")}"
+}

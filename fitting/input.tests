@@ -1,0 +1,48 @@
+const nan = F64.nan()
+const infinity = F64.infinity()
+
+test "each family refuses its impossible outcomes, by row number" {
+  outcomes = [0.0, 1.0, 2.0, 0.5, -1.0, nan, infinity, -0.0]
+  expect check_outcomes(:logistic, outcomes) fails :impossible_outcomes(:logistic, [3, 4, 5, 6, 7])
+  expect check_outcomes(:poisson, outcomes) fails :impossible_outcomes(:poisson, [4, 5, 6, 7])
+  expect check_outcomes(:gamma, outcomes) fails :impossible_outcomes(:gamma, [1, 5, 6, 7, 8])
+}
+
+test "outcomes at the edge of what's possible are accepted" {
+  expect check_outcomes(:logistic, [0.0, 1.0]) succeeds
+  expect check_outcomes(:poisson, [0.0, 1e300]) succeeds
+  expect check_outcomes(:gamma, [5e-324, F64.max_value()]) succeeds
+}
+
+expect check_outcomes(:poisson, []) fails :no_rows
+
+test "a predictor needs its own name, and a finite value for each row" {
+  age = Predictor { name: "age", values: [30.0, 40.0, 50.0] }
+  dose = Predictor { name: "dose", values: [nan, 1.0, -infinity] }
+  expect check_predictors([age], 3) succeeds
+  expect check_predictors([age, age], 3) fails :repeated_name("age")
+  expect check_predictors([age], 2) fails :wrong_predictor_length("age", Length {
+    expected: 2,
+    found: 3,
+  })
+
+  expect check_predictors([age, dose], 3) fails :predictor_not_finite("dose", [1, 3])
+}
+
+test "exposures become offsets, and have to be above 0" {
+  expect checked_offsets(none, 2) == [0.0, 0.0]
+  expect checked_offsets([1.0, 8.0], 2) == [0.0, (8.0).ln()]
+  expect checked_offsets([], 2) fails :wrong_exposure_length(Length { expected: 2, found: 0 })
+  expect checked_offsets([0.0, 1.0, -2.0, nan, infinity], 5) fails :impossible_exposures([
+    1, 3, 4, 5,
+  ])
+}
+
+test "a message names the rows, and counts those past the tenth" {
+  expect "{InputError.impossible_outcomes(:logistic, [4])}"
+    == "a logistic outcome must be 0 or 1, but isn't in row 4"
+  expect "{InputError.predictor_not_finite("age", List.filled_by(12, at => at + 1))}"
+    == "the predictor 'age' isn't a finite number in rows 1, 2, 3, 4, 5, 6, 7, 8, 9, 10 and 2 more"
+  expect "{InputError.wrong_exposure_length(Length { expected: 3, found: 1 })}"
+    == "the exposures have 1 value for 3 rows"
+}
