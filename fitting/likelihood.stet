@@ -9,7 +9,8 @@ import ./family { Family }
 
 pub fn mean(family: Family, linear: F64) -> F64 {
   match family {
-    :logistic => 1.0 / (1.0 + (-linear).exp())
+    // Neither exp can overflow, which would make a score 0 while its weight was still above 0.
+    :logistic => min(linear, 0.0).exp() / (1.0 + (-linear.abs()).exp())
     :poisson | :gamma => linear.exp()
   }
 }

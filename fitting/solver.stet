@@ -1,0 +1,153 @@
+// Iteratively reweighted least squares, with steps that are halved until they do no harm.
+
+import math
+
+import ./family { Family }
+import ./least_squares { Column, Triangle, add_multiple }
+import ./likelihood
+
+// What's to be fitted. The first column is the intercept's, and is all ones.
+pub data Problem { family: Family, columns: List<Column>, outcomes: List<F64>, offsets: List<F64> }
+
+pub fn Problem.linear_predictors(self, coefficients: [F64]) -> List<F64> {
+  combine(@columns, coefficients, @offsets)
+}
+
+pub fn Problem.deviance(self, coefficients: [F64]) -> F64 {
+  math.sum_of_pairs(@outcomes, @linear_predictors(coefficients), (outcome, linear) => {
+    likelihood.deviance(@family, outcome, linear)
+  })
+}
+
+fn combine(columns: [Column], coefficients: [F64], take start: List<F64>) -> List<F64> {
+  var total = start
+  for at, column in columns { add_multiple(edit total, coefficients[at], column) }
+  total
+}
+
+// No deviance is above the one before it. A NaN after the first would make this false too.
+pub spec fn never_rises(deviances: [F64]) -> Bool {
+  every at in 1..deviances.size { deviances[at] <= deviances[at - 1] }
+}
+
+// The latest coefficients, and the deviance at the start and after each accepted step.
+pub type Descent { pub readonly coefficients: List<F64>, pub readonly deviances: List<F64> }
+  claim @deviances.size > 0, never_rises(@deviances)
+
+pub fn Descent.deviance(self) -> F64 { @deviances[@deviances.size - 1] }
+
+// Moves by this fraction of `change`, unless the deviance would rise. Returns whether it moved.
+fn Descent.try_step(edit self, problem: Problem, change: [F64], fraction: F64) -> Bool {
+  var trial = copy @coefficients
+  add_multiple(edit trial, fraction, change)
+  deviance = problem.deviance(trial)
+  if deviance <= @deviance() {
+    self = Descent { coefficients: trial, deviances: @deviances + [deviance] }
+    return true
+  }
+
+  false
+}
+
+// Halving 1 this many times gives the smallest float above 0.
+const most_halvings = 1074
+
+// Takes the longest of `change`, half of it, a quarter and so on that doesn't raise the deviance.
+fn Descent.step_or_shorten(edit self, problem: Problem, change: [F64]) -> Bool {
+  for halvings in 0..=most_halvings {
+    if @try_step(problem, change, (1.0).ldexp(-halvings)) { return true }
+  }
+
+  false
+}
+
+// `step_limit` means that the steps ran out. `precision` means that there was no next step to take,
+// because the numbers overflowed or rounding hid which way is better.
+pub type StopReason = step_limit | precision
+pub data NotConverged { reason: StopReason, deviances: List<F64> }
+
+NotConverged is Shown {
+  fn text(self) -> Text {
+    match @reason {
+      :step_limit => "the fit didn't converge within max_steps steps"
+      :precision => "the fit didn't converge, because the data is too extreme for 64-bit floats"
+    }
+  }
+}
+
+// Finds the coefficients with the least deviance, starting from the best model with no predictors.
+pub fn solve(problem: Problem, max_steps: Size) -> Descent {
+  Problem { family, columns, outcomes, offsets } = problem
+  intercept = likelihood.starting_intercept(family, outcomes, offsets)
+  baseline =
+    descend(Problem { family, columns: [columns[0]], outcomes, offsets }, [intercept], max_steps)
+  descend(problem, baseline.coefficients + List.filled(columns.size - 1, 0.0), max_steps)
+}
+
+fn descend(problem: Problem, start: [F64], max_steps: Size) -> Descent {
+  var descent = Descent { coefficients: start, deviances: [problem.deviance(start)] }
+  for _ in 0..max_steps {
+    step = next_step(problem, descent) else fail descent.stopped(:precision)
+    if step.is_last {
+      // The fit has converged with or without this step, which only sharpens the last digits.
+      _ = descent.try_step(problem, step.change, 1.0)
+      return descent
+    }
+
+    if not descent.step_or_shorten(problem, step.change) { fail descent.stopped(:precision) }
+  }
+
+  fail descent.stopped(:step_limit)
+}
+
+fn Descent.stopped(self, reason: StopReason) -> NotConverged {
+  NotConverged { reason, deviances: @deviances }
+}
+
+data Step { change: List<F64>, is_last: Bool }
+
+// Solves one weighted fit, which gives Newton's step. Returns none if the numbers aren't finite.
+fn next_step(problem: Problem, descent: Descent) -> Step? {
+  Problem { family, columns, outcomes, .. } = problem
+  linear = problem.linear_predictors(descent.coefficients)
+  scores = List.filled_by(linear.size, at => likelihood.score(family, outcomes[at], linear[at]))
+  weights =
+    List.filled_by(linear.size, at => likelihood.curvature(family, outcomes[at], linear[at]))
+  gradient = columns.map(column => math.dot(column, scores))
+  change = Triangle(columns, weights).solve(gradient)
+  if not (descent.deviance().is_finite() and change.all(each => each.is_finite())) { return none }
+
+  expected_gain = math.dot(gradient, change)
+  is_last =
+    expected_gain <= rounding_error(problem, descent, scores) and is_short(columns, change, linear)
+  Step { change, is_last }
+}
+
+// How far rounding may have moved the deviance, in its own sum and in the linear predictors. A gain
+// below this can't be seen, so it takes the place of a tolerance that the caller would have to
+// pick.
+fn rounding_error(problem: Problem, descent: Descent, scores: [F64]) -> F64 {
+  var total = descent.deviance() + math.sum_of(scores, score => score.abs())
+  total += weighted_size(problem.offsets, scores)
+  for at, column in problem.columns {
+    total += descent.coefficients[at].abs() * weighted_size(column, scores)
+  }
+
+  16.0 * F64.epsilon() * total
+}
+
+fn weighted_size(values: [F64], weights: [F64]) -> F64 {
+  math.sum_of_pairs(values, weights, (value, weight) => (value * weight).abs())
+}
+
+// A small gain isn't enough to stop on. While a coefficient runs off to infinity, or far toward it,
+// the gains vanish, but each step still moves some row's linear predictor by 1 or more. The second
+// term allows for an outlier whose linear predictor is so large that it has no digits at that size.
+fn is_short(columns: [Column], change: [F64], linear: [F64]) -> Bool {
+  moves = combine(columns, change, List.filled(linear.size, 0.0))
+  for at, moved in moves {
+    if not (moved.abs() <= 1e-3 + 1e-6 * linear[at].abs()) { return false }
+  }
+
+  true
+}

@@ -1,0 +1,63 @@
+// A problem with one predictor and no exposures.
+fn line(family: Family, xs: [F64], outcomes: [F64]) -> Problem {
+  Problem {
+    family,
+    columns: [List.filled(xs.size, 1.0), xs],
+    outcomes,
+    offsets: List.filled(xs.size, 0.0),
+  }
+}
+
+const groups = [0.0, 0.0, 0.0, 1.0, 1.0, 1.0]
+
+test "two groups get the ratio of their odds or their means" {
+  (problem, baseline, ratio) = each(
+    (line(:logistic, groups, [1.0, 0.0, 0.0, 1.0, 1.0, 0.0]), 0.5, 4.0),
+    (line(:poisson, groups, [0.0, 1.0, 5.0, 4.0, 6.0, 8.0]), 2.0, 3.0),
+    (line(:gamma, groups, [1.0, 2.0, 9.0, 0.5, 1.0, 1.5]), 4.0, 0.25),
+  )
+  coefficients = solve(problem, 100).coefficients
+  expect coefficients[0].exp().is_near(baseline, 1e-7)
+  expect coefficients[1].exp().is_near(ratio, 1e-7)
+}
+
+test "a step that would raise the deviance is shortened" {
+  // One row has nearly all the events, so the first full step overshoots by far.
+  problem = line(:poisson, List.filled(49, 0.0) + [1.0], List.filled(49, 1.0) + [1000.0])
+  start = [(1049.0 / 50.0).ln(), 0.0]
+  var descent = Descent { coefficients: start, deviances: [problem.deviance(start)] }
+  step = next_step(problem, descent) else panic("there's a first step")
+  expect not descent.try_step(problem, step.change, 1.0)
+  expect descent.coefficients == start and descent.deviances.size == 1
+
+  solved = solve(problem, 100)
+  expect solved.deviances[1] < solved.deviances[0] and solved.deviances.reversed().is_sorted()
+  expect solved.coefficients[1].exp().is_near(1000.0, 1e-7)
+}
+
+test "a model that fits every row exactly converges" {
+  family = each(Family.poisson, Family.gamma)
+  solved = solve(line(family, [0.0, 1.0, 2.0, 3.0], [1.0, 2.0, 4.0, 8.0]), 100)
+  expect solved.coefficients[1].exp().is_near(2.0, 1e-12) and 0.0 <= solved.deviance() < 1e-20
+}
+
+test "the solver doesn't mistake a coefficient that runs off to infinity for convergence" {
+  problem = each(
+    line(:logistic, groups, groups),
+    line(:logistic, groups, [1.0, 0.0, 0.0, 1.0, 1.0, 1.0]),
+    line(:poisson, groups, [1.0, 2.0, 3.0, 0.0, 0.0, 0.0]),
+  )
+  expect solve(problem, each(10, 100, 2000)) fails NotConverged { .. }
+}
+
+test "running out of steps or of precision is reported" {
+  expect solve(line(:poisson, groups, [0.0, 1.0, 5.0, 4.0, 6.0, 8.0]), 2) fails NotConverged {
+    reason: :step_limit,
+    deviances: [_, _, _],
+  }
+
+  expect solve(line(:poisson, groups, [1e308; 6]), 100) fails NotConverged {
+    reason: :precision,
+    ..,
+  }
+}
