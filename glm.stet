@@ -2,11 +2,47 @@
 
 pub module
 
+import ./fitting/design { Scaling }
 import ./fitting/errors
-import ./fitting/family
-import ./fitting/input
+import ./fitting/family as families
+import ./fitting/input { is_possible, lists_impossible }
+import ./fitting/model
+import ./fitting/solver { Problem }
 
-pub type Family = family.Family
+pub type Family = families.Family
 pub type Predictor = input.Predictor
+pub type Model = model.Model
+
 pub type InputError = errors.InputError
 pub type Length = errors.Length
+pub type NotConverged = solver.NotConverged
+pub type StopReason = solver.StopReason
+
+// Fits a model with an intercept and a coefficient for each predictor. A row's exposure, such as
+// the hours that it was observed for, multiplies its mean, or its odds in a logistic model.
+//
+// A Model is only returned for a fit that converged.
+pub fn fit(
+  family: Family,
+  predictors: [Predictor],
+  outcomes: [F64],
+  exposures: [F64]? = none,
+  max_steps: Size = 100,
+) -> Model fails InputError | NotConverged {
+  claim (fails InputError.impossible_outcomes(_, _))
+    == (any outcome in outcomes { not is_possible(family, outcome) })
+  claim if fails InputError.impossible_outcomes(_, rows) {
+    lists_impossible(rows, family, outcomes)
+  }
+
+  input.check_outcomes(family, outcomes)
+  input.check_predictors(predictors, outcomes.size)
+  offsets = input.checked_offsets(exposures, outcomes.size)
+  input.check_row_count(family, predictors.size, outcomes.size)
+
+  scalings = predictors.map(predictor => Scaling(predictor))
+  columns = design.independent_columns(predictors, scalings, outcomes.size)
+  problem = Problem { family, columns, outcomes, offsets }
+  descent = solver.solve(problem, max_steps)
+  model.assemble(scalings, problem, descent)
+}

@@ -11,6 +11,8 @@ pub type InputError =
   | predictor_not_finite(Text, List<Int>)
   | wrong_exposure_length(Length)
   | impossible_exposures(List<Int>)
+  | redundant_predictor(Text)
+  | too_few_rows(Int)
 
 pub data Length { expected: Int, found: Int }
 
@@ -27,6 +29,9 @@ InputError is Shown {
       :wrong_exposure_length(length) => "the exposures have {mismatch(length)}"
       :impossible_exposures(rows) =>
         "an exposure must be a finite number above 0, but isn't in {row_list(rows)}"
+      :redundant_predictor(name) =>
+        "the predictor '{name}' is constant, or a combination of the predictors before it"
+      :too_few_rows(needed) => "this model needs at least {needed} rows"
     }
   }
 }

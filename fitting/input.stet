@@ -52,6 +52,12 @@ pub fn check_predictors(predictors: [Predictor], row_count: Size) {
   }
 }
 
+// Each coefficient takes a row, and a gamma model takes one more to estimate its dispersion.
+pub fn check_row_count(family: Family, predictor_count: Size, row_count: Size) {
+  needed = predictor_count + if family == :gamma { 2 } else { 1 }
+  if row_count < needed { fail InputError.too_few_rows(needed) }
+}
+
 // Returns the logarithm of each row's exposure, which is 0 if there are no exposures.
 pub fn checked_offsets(exposures: [F64]?, row_count: Size) -> List<F64> {
   given = exposures else return List.filled(row_count, 0.0)

@@ -1,0 +1,55 @@
+// Turns predictors into the columns that are fitted. Each is scaled and centered first, so that a
+// year, a timestamp or a tiny unit costs no precision.
+
+import sorted
+
+import ./errors { InputError }
+import ./input { Predictor }
+import ./least_squares { Column, Triangle }
+
+// How one predictor's values become its column.
+pub data Scaling { name: Text, exponent: Int, center: F64 }
+
+// Scaling by a power of two is exact. The center is a median, which an outlier can't drag away from
+// the other rows.
+pub fn Scaling.new(predictor: Predictor) -> Scaling {
+  var largest = 0.0
+  for value in predictor.values { largest = max(largest, value.abs()) }
+  (_, exponent) = largest.frexp()
+  Scaling { name: predictor.name, exponent, center: median(predictor.values).ldexp(-exponent) }
+}
+
+pub fn Scaling.apply(self, value: F64) -> F64 { value.ldexp(-@exponent) - @center }
+
+// Converts an amount per unit of the column to an amount per unit of the predictor.
+pub fn Scaling.per_unit(self, amount: F64) -> F64 { amount.ldexp(-@exponent) }
+
+// Of an even number of values, this is the higher of the middle two.
+pub fn median(values: [F64]) -> F64 {
+  var reordered = copy values
+  sorted.select_nth(edit reordered, values.size / 2, (a, b) => a < b)
+  reordered[values.size / 2]
+}
+
+// A predictor that differs from a combination of the others by less than this share of its spread
+// would have a coefficient that's mostly rounding error.
+const redundancy_tolerance = 1e-8
+
+// Returns a column of ones for the intercept, and then a column for each predictor.
+pub fn independent_columns(
+  predictors: [Predictor],
+  scalings: [Scaling],
+  row_count: Size,
+) -> List<Column> {
+  ones = List.filled(row_count, 1.0)
+  var columns: List<Column> = [ones]
+  for at, scaling in scalings {
+    columns.push(predictors[at].values.map(value => scaling.apply(value)))
+  }
+
+  if Triangle(columns, ones).first_dependent(redundancy_tolerance) is some(column) {
+    fail InputError.redundant_predictor(scalings[column - 1].name)
+  }
+
+  columns
+}

@@ -1,0 +1,74 @@
+import glm { Predictor }
+
+import ./samples { Sample, agree, clotting, column, doctors, exams, floats }
+
+test "a logistic fit matches the reference" {
+  model = exams().fit()
+  expect agree(model.coefficients(), [-4.07771343109, 1.50464542837])
+  expect agree([model.deviance(), model.null_deviance()], [16.0597569287, 27.7258872224], 1e-10)
+  expect model.residual_degrees() == 18
+}
+
+test "a Poisson fit with exposures matches the reference" {
+  model = doctors().fit()
+  expect agree(model.coefficients(), [-10.6258299816, 0.406370129926, 0.083583368825])
+  expect agree([model.deviance(), model.null_deviance()], [69.1820803831, 935.067330869], 1e-10)
+}
+
+test "a gamma fit matches the reference" {
+  model = clotting().fit()
+  expect agree(model.coefficients(), [4.18442064282, -0.0155778981487, -0.475254340875])
+  expect agree([model.deviance(), model.null_deviance()], [2.03641595271, 7.70866749719], 1e-10)
+}
+
+test "with no predictors, the intercept is the overall rate" {
+  model = glm.fit(:poisson, [], [3.0, 9.0], exposures: [10.0, 14.0])
+  expect agree(model.coefficients(), [(0.5).ln()], 1e-14)
+}
+
+test "the unit of exposure changes only the intercept" {
+  sample = each(exams(), doctors(), clotting())
+  factor = each(60.0, 1e-200, 1e200)
+  hours = List.filled_by(sample.outcomes.size, at => F64(1 + at % 4))
+  before = Sample { ..sample, exposures: hours }.fit().coefficients()
+  after = Sample { ..sample, exposures: hours.map(each => each * factor) }.fit().coefficients()
+  expect agree(after, [before[0] - factor.ln()] + before[1..], 1e-6)
+}
+
+test "a predictor's unit and origin cost no precision" {
+  (unit, origin) = each((1e-290, 0.0), (1e290, 0.0), (-1.0, 0.0), (1.0, 1.8e12))
+  values = exams().predictors[0].values.map(hours => hours * unit + origin)
+  model = Sample { ..exams(), predictors: [Predictor { name: "hours", values }] }.fit()
+  expect agree([model.coefficients()[1] * unit, model.deviance()], [1.50464542837, 16.0597569287])
+}
+
+test "an outlier that agrees with the trend leaves the fit alone" {
+  var sample = exams()
+  sample.predictors[0].values.push(each(999.0, 1e6, 1e12))
+  sample.outcomes.push(1.0)
+  expect agree(sample.fit().coefficients(), [-4.07771343109, 1.50464542837])
+}
+
+test "bad data is refused, and impossible outcomes come first" {
+  x = column("x", [1, 2, 3, 4])
+  counts = floats([1, 0, 2, 5])
+  expect glm.fit(:logistic, [x, x], counts, [0.0]) fails :impossible_outcomes(:logistic, [3, 4])
+  expect glm.fit(:poisson, [x, x], counts) fails :repeated_name("x")
+  expect glm.fit(:poisson, [x], counts, [1.0, 0.0, 1.0, 1.0]) fails :impossible_exposures([2])
+  expect glm.fit(:poisson, [column("x", [1])], [1.0]) fails :too_few_rows(2)
+  expect glm.fit(:gamma, [column("x", [1, 2])], [1.0, 2.0]) fails :too_few_rows(3)
+}
+
+test "a predictor that adds nothing is named" {
+  day = column("day", [1, 1, 0, 0])
+  extra = column("extra", each([7, 7, 7, 7], [0, 0, 0, 0], [0, 0, 1, 1], [5, 5, 2, 2]))
+  expect glm.fit(:poisson, [day, extra], floats([1, 3, 2, 5])) fails :redundant_predictor("extra")
+}
+
+test "a fit that's cut short fails, with its deviances so far" {
+  Sample { family, predictors, outcomes, .. } = exams()
+  expect glm.fit(family, predictors, outcomes, max_steps: 2) fails glm.NotConverged {
+    reason: :step_limit,
+    deviances: [_, _, _],
+  }
+}

@@ -1,0 +1,61 @@
+"""Prints the expected values for the data in samples.tests, worked to 50 digits with mpmath.
+
+It uses the textbook method (Fisher scoring on the raw columns) and shares nothing with the package.
+"""
+from mpmath import diag, exp, log, matrix, mp, mpf, nstr, sqrt
+
+mp.dps = 50
+
+SAMPLES = {
+    "exams": ("logistic",
+              [[.5, .75, 1, 1.25, 1.5, 1.75, 1.75, 2, 2.25, 2.5, 2.75, 3, 3.25, 3.5, 4, 4.25, 4.5, 4.75, 5, 5.5]],
+              [0, 0, 0, 0, 0, 0, 1, 0, 1, 0, 1, 0, 1, 0, 1, 1, 1, 1, 1, 1], None),
+    "doctors": ("poisson", [[1] * 5 + [0] * 5, [40, 50, 60, 70, 80] * 2],
+                [32, 104, 206, 186, 102, 2, 12, 28, 28, 31],
+                [52407, 43248, 28612, 12663, 5317, 18790, 10673, 5710, 2585, 1462]),
+    "clotting": ("gamma", [[5, 10, 15, 20, 30, 40, 60, 80, 100] * 2, [0] * 9 + [1] * 9],
+                 [118, 58, 42, 35, 27, 25, 21, 19, 18, 69, 35, 26, 21, 18, 16, 13, 12, 12], None),
+}
+
+
+def deviance(family, y, mean):
+    if family == "logistic":
+        return -2 * log(mean if y else 1 - mean)
+    if family == "poisson":
+        return 2 * ((y * log(y / mean) if y else 0) - (y - mean))
+    return 2 * ((y - mean) / mean - log(y / mean))
+
+
+def fit(family, columns, ys, exposures):
+    n = len(ys)
+    x = matrix([[1] + [column[i] for column in columns] for i in range(n)])
+    offsets = matrix([log(e) for e in exposures or [1] * n])
+    linear = matrix([0 if family == "logistic" else log(y + mpf("0.1")) for y in ys])
+    for _ in range(200):
+        means = [1 / (1 + exp(-v)) if family == "logistic" else exp(v) for v in linear]
+        slopes = [m * (1 - m) if family == "logistic" else m for m in means]
+        variances = [m * m for m in means] if family == "gamma" else slopes
+        weighted = x.T * diag([s * s / v for s, v in zip(slopes, variances)])
+        working = linear - offsets + matrix([(y - m) / s for y, m, s in zip(ys, means, slopes)])
+        covariance = (weighted * x) ** -1
+        coefficients = covariance * weighted * working
+        linear = x * coefficients + offsets
+    dispersion = sum((y - m) ** 2 / v for y, m, v in zip(ys, means, variances)) / (n - x.cols)
+    scale = dispersion if family == "gamma" else 1
+    return {
+        "coefficients": list(coefficients),
+        "deviance": [sum(deviance(family, y, m) for y, m in zip(ys, means))],
+        "dispersion": [dispersion],
+        "standard errors": [sqrt(scale * covariance[j, j]) for j in range(x.cols)],
+    }
+
+
+def show(name, values):
+    print(f"  {name}: {', '.join(nstr(value, 12) for value in values)}")
+
+
+for name, (family, columns, ys, exposures) in SAMPLES.items():
+    print(name)
+    for key, values in fit(family, columns, ys, exposures).items():
+        show(key, values)
+    show("null deviance", fit(family, [], ys, exposures)["deviance"])

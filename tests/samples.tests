@@ -1,0 +1,61 @@
+// Data that the tests share. reference.py works out the values that they expect of it.
+
+import glm { Family, Model, Predictor }
+
+pub data Sample {
+  family: Family,
+  predictors: List<Predictor>,
+  outcomes: List<F64>,
+  exposures: List<F64>? = none,
+}
+
+pub fn Sample.fit(self) -> Model { glm.fit(@family, @predictors, @outcomes, @exposures) }
+
+pub fn floats(values: [Int]) -> List<F64> { values.map(value => F64(value)) }
+
+pub fn column(name: Str, values: [Int]) -> Predictor { Predictor { name, values: floats(values) } }
+
+// Whether each number matches to within this share of its size.
+pub fn agree(found: [F64], expected: [F64], tolerance: F64 = 1e-7) -> Bool {
+  if found.size != expected.size { return false }
+  for at, value in expected {
+    if not found[at].is_near(value, tolerance * value.abs()) { return false }
+  }
+
+  true
+}
+
+// Hours of study, and whether the student passed.
+pub fn exams() -> Sample {
+  quarters = [2, 3, 4, 5, 6, 7, 7, 8, 9, 10, 11, 12, 13, 14, 16, 17, 18, 19, 20, 22]
+  Sample {
+    family: :logistic,
+    predictors: [Predictor { name: "hours", values: quarters.map(each => F64(each) / 4.0) }],
+    outcomes: floats([0, 0, 0, 0, 0, 0, 1, 0, 1, 0, 1, 0, 1, 0, 1, 1, 1, 1, 1, 1]),
+  }
+}
+
+// Coronary deaths among British doctors, with person-years as the exposure (Doll and Hill, 1966).
+pub fn doctors() -> Sample {
+  Sample {
+    family: :poisson,
+    predictors: [
+      column("smokes", [1, 1, 1, 1, 1, 0, 0, 0, 0, 0]),
+      column("age", [40, 50, 60, 70, 80, 40, 50, 60, 70, 80]),
+    ],
+    outcomes: floats([32, 104, 206, 186, 102, 2, 12, 28, 28, 31]),
+    exposures: floats([52407, 43248, 28612, 12663, 5317, 18790, 10673, 5710, 2585, 1462]),
+  }
+}
+
+// Seconds for blood to clot, by percent of plasma and lot of agent (McCullagh and Nelder, 1989).
+pub fn clotting() -> Sample {
+  Sample {
+    family: :gamma,
+    predictors: [
+      column("plasma", [5, 10, 15, 20, 30, 40, 60, 80, 100, 5, 10, 15, 20, 30, 40, 60, 80, 100]),
+      column("lot", [0, 0, 0, 0, 0, 0, 0, 0, 0, 1, 1, 1, 1, 1, 1, 1, 1, 1]),
+    ],
+    outcomes: floats([118, 58, 42, 35, 27, 25, 21, 19, 18, 69, 35, 26, 21, 18, 16, 13, 12, 12]),
+  }
+}
