@@ -7,6 +7,7 @@ import ./fitting/errors
 import ./fitting/family as families
 import ./fitting/input { is_possible, lists_impossible }
 import ./fitting/model
+import ./fitting/separation
 import ./fitting/solver { Problem }
 
 pub type Family = families.Family
@@ -15,6 +16,7 @@ pub type Model = model.Model
 
 pub type InputError = errors.InputError
 pub type Length = errors.Length
+pub type Separation = separation.Separation
 pub type NotConverged = solver.NotConverged
 pub type StopReason = solver.StopReason
 
@@ -28,7 +30,7 @@ pub fn fit(
   outcomes: [F64],
   exposures: [F64]? = none,
   max_steps: Size = 100,
-) -> Model fails InputError | NotConverged {
+) -> Model fails InputError | Separation | NotConverged {
   claim (fails InputError.impossible_outcomes(_, _))
     == (any outcome in outcomes { not is_possible(family, outcome) })
   claim if fails InputError.impossible_outcomes(_, rows) {
@@ -38,6 +40,9 @@ pub fn fit(
   input.check_outcomes(family, outcomes)
   input.check_predictors(predictors, outcomes.size)
   offsets = input.checked_offsets(exposures, outcomes.size)
+
+  // This comes before the checks of the columns as a whole, so that they can't hide its names.
+  separation.check_each_predictor(family, predictors, outcomes)
   input.check_row_count(family, predictors.size, outcomes.size)
 
   scalings = predictors.map(predictor => Scaling(predictor))
