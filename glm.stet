@@ -5,9 +5,9 @@ pub module
 import ./fitting/design { Scaling }
 import ./fitting/errors
 import ./fitting/family as families
-import ./fitting/input { is_possible, lists_impossible }
+import ./fitting/input { are_valid_exposures, are_well_formed, is_possible, lists_impossible }
 import ./fitting/model
-import ./fitting/separation
+import ./fitting/separation { is_yes_and_no, lists_splitters, splits }
 import ./fitting/solver { Problem }
 
 pub type Family = families.Family
@@ -35,6 +35,17 @@ pub fn fit(
     == (any outcome in outcomes { not is_possible(family, outcome) })
   claim if fails InputError.impossible_outcomes(_, rows) {
     lists_impossible(rows, family, outcomes)
+  }
+
+  // A predictor that separates yes from no never gets a Model, and is named unless the data is bad.
+  spec is_binary = family == :logistic and is_yes_and_no(outcomes)
+  spec is_split = any predictor in predictors { splits(predictor.values, outcomes) }
+  claim if is_binary and is_split { fails }
+  claim if is_binary
+      and are_well_formed(predictors, outcomes.size)
+      and are_valid_exposures(exposures, outcomes.size) {
+    (fails Separation.separated_by(_)) == is_split
+      and if fails Separation.separated_by(names) { lists_splitters(names, predictors, outcomes) }
   }
 
   input.check_outcomes(family, outcomes)

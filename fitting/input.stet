@@ -36,8 +36,21 @@ pub fn check_outcomes(family: Family, outcomes: [F64]) {
   if not rows.is_empty() { fail InputError.impossible_outcomes(family, rows) }
 }
 
+// Whether each predictor has its own name, and a finite value for each row.
+pub spec fn are_well_formed(predictors: [Predictor], row_count: Int) -> Bool {
+  every at, predictor in predictors {
+    predictor.values.size == row_count
+      and (every value in predictor.values { value.is_finite() })
+      and (every earlier in predictors[..at] { earlier.name != predictor.name })
+  }
+}
+
 pub fn check_predictors(predictors: [Predictor], row_count: Size) {
+  claim succeeds == are_well_formed(predictors, row_count)
+
   for at, predictor in predictors {
+    invariant are_well_formed(predictors[..at], row_count)
+
     Predictor { name, values } = predictor
     if predictors[..at].any(earlier => earlier.name == name) { fail InputError.repeated_name(name) }
     if values.size != row_count {
@@ -47,8 +60,9 @@ pub fn check_predictors(predictors: [Predictor], row_count: Size) {
       })
     }
 
-    rows = rows_where(values, value => not value.is_finite())
-    if not rows.is_empty() { fail InputError.predictor_not_finite(name, rows) }
+    if not values.all(value => value.is_finite()) {
+      fail InputError.predictor_not_finite(name, rows_where(values, value => not value.is_finite()))
+    }
   }
 }
 
@@ -58,8 +72,15 @@ pub fn check_row_count(family: Family, predictor_count: Size, row_count: Size) {
   if row_count < needed { fail InputError.too_few_rows(needed) }
 }
 
+pub spec fn are_valid_exposures(exposures: [F64]?, row_count: Int) -> Bool {
+  given = exposures else return true
+  given.size == row_count and every exposure in given { 0.0 < exposure < F64.infinity() }
+}
+
 // Returns the logarithm of each row's exposure, which is 0 if there are no exposures.
 pub fn checked_offsets(exposures: [F64]?, row_count: Size) -> List<F64> {
+  claim succeeds == are_valid_exposures(exposures, row_count)
+
   given = exposures else return List.filled(row_count, 0.0)
   if given.size != row_count {
     fail InputError.wrong_exposure_length(Length { expected: row_count, found: given.size })

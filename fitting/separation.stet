@@ -6,7 +6,7 @@
 // move forever.
 
 import ./family { Family }
-import ./input { Predictor }
+import ./input { Predictor, are_well_formed, is_possible }
 
 pub type Separation =
   // Every outcome is yes, or every one is no or 0, so it's the intercept that has no finite value.
@@ -27,6 +27,40 @@ Separation is Shown {
 
 fn quoted(names: [Text], between: Str) -> Text { names.map(name => "'{name}'").join(between) }
 
+// What it means for a predictor to separate yes from no: it isn't constant, and no row with one
+// answer has a higher value than any row with the other.
+pub spec fn splits(values: [F64], outcomes: [F64]) -> Bool {
+  values.size == outcomes.size
+    and (any value in values { value != values[0] })
+    and (is_never_above(values, outcomes, 0.0, 1.0) or is_never_above(values, outcomes, 1.0, 0.0))
+}
+
+pub spec fn is_never_above(values: [F64], outcomes: [F64], lower: F64, upper: F64) -> Bool {
+  values.size == outcomes.size and every i in 0..values.size {
+    every j in 0..values.size {
+      if outcomes[i] == lower and outcomes[j] == upper { values[i] <= values[j] }
+    }
+  }
+}
+
+pub spec fn is_yes_and_no(outcomes: [F64]) -> Bool {
+  (every outcome in outcomes { is_possible(:logistic, outcome) })
+    and (any outcome in outcomes { outcome == 0.0 })
+    and (any outcome in outcomes { outcome == 1.0 })
+}
+
+// Whether `names` has the name of every predictor that separates yes from no, and no other.
+pub spec fn lists_splitters(names: [Text], predictors: [Predictor], outcomes: [F64]) -> Bool {
+  (every predictor in predictors {
+    if splits(predictor.values, outcomes) { names.has(predictor.name) }
+  })
+    and every name in names {
+      any predictor in predictors {
+        predictor.name == name and splits(predictor.values, outcomes)
+      }
+    }
+}
+
 fn loses_by_falling(outcome: F64) -> Bool { outcome != 0.0 }
 
 fn loses_by_rising(family: Family, outcome: F64) -> Bool { family != :logistic or outcome == 0.0 }
@@ -34,6 +68,14 @@ fn loses_by_rising(family: Family, outcome: F64) -> Bool { family != :logistic o
 // Fails if the intercept, or any one predictor, separates the outcomes. This only compares numbers,
 // so rounding plays no part in it.
 pub fn check_each_predictor(family: Family, predictors: [Predictor], outcomes: [F64]) {
+  claim if family == :logistic
+      and is_yes_and_no(outcomes)
+      and are_well_formed(predictors, outcomes.size) {
+    (fails Separation.separated_by(_))
+        == (any predictor in predictors { splits(predictor.values, outcomes) })
+      and if fails Separation.separated_by(names) { lists_splitters(names, predictors, outcomes) }
+  }
+
   if not outcomes.any(outcome => loses_by_falling(outcome))
       or not outcomes.any(outcome => loses_by_rising(family, outcome)) {
     fail Separation.same_outcomes
@@ -50,22 +92,38 @@ pub fn check_each_predictor(family: Family, predictors: [Predictor], outcomes: [
 // Whether some threshold has the rows that can't fall on one side, and those that can't rise on the
 // other. Rows at the threshold stay where they are, so they may be of either kind.
 fn separates(family: Family, values: [F64], outcomes: [F64]) -> Bool {
-  events = span(values, outcomes, outcome => loses_by_falling(outcome))
-  others = span(values, outcomes, outcome => loses_by_rising(family, outcome))
+  claim if family == :logistic
+      and is_yes_and_no(outcomes)
+      and values.size == outcomes.size
+      and (every value in values { value.is_finite() }) {
+    result == splits(values, outcomes)
+  }
+
+  events = span(values, outcomes.map(outcome => loses_by_falling(outcome)))
+  others = span(values, outcomes.map(outcome => loses_by_rising(family, outcome)))
   varies = values.any(value => value != values[0])
   varies and (others.high <= events.low or events.high <= others.low)
 }
 
 data Span { low: F64, high: F64 }
 
-// The least and the greatest value, among the rows whose outcome matches.
-fn span(values: [F64], outcomes: [F64], matches: pure fn(F64) -> Bool) -> Span {
+// The least and the greatest value in the chosen rows.
+fn span(values: [F64], chosen: [Bool]) -> Span {
+  require values.size == chosen.size
+
+  claim every at, value in values {
+    if chosen[at] and value.is_finite() { result.low <= value <= result.high }
+  }
+
+  claim result.low == F64.infinity()
+    or any at, value in values { chosen[at] and value == result.low }
+  claim result.high == -F64.infinity()
+    or any at, value in values { chosen[at] and value == result.high }
+
   var low = F64.infinity(), high = -F64.infinity()
   for at, value in values {
-    if matches(outcomes[at]) {
-      if value < low { low = value }
-      if value > high { high = value }
-    }
+    if chosen[at] and value < low { low = value }
+    if chosen[at] and value > high { high = value }
   }
 
   Span { low, high }
