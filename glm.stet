@@ -2,6 +2,7 @@
 
 pub module
 
+import ./fitting/combination
 import ./fitting/design { Scaling }
 import ./fitting/errors
 import ./fitting/family as families
@@ -59,6 +60,7 @@ pub fn fit(
   scalings = predictors.map(predictor => Scaling(predictor))
   columns = design.independent_columns(predictors, scalings, outcomes.size)
   problem = Problem { family, columns, outcomes, offsets }
+  combination.check_combinations(problem, scalings)
   descent = solver.solve(problem, max_steps)
   model.assemble(scalings, problem, descent)
 }

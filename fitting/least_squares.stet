@@ -83,6 +83,13 @@ fn Triangle.solve_transposed(self, target: [F64]) -> List<F64> {
   answer
 }
 
+// Adds each column, times its coefficient, to `start`.
+pub fn combine(columns: [Column], coefficients: [F64], take start: List<F64>) -> List<F64> {
+  var total = start
+  for at, column in columns { add_multiple(edit total, coefficients[at], column) }
+  total
+}
+
 pub fn norm(vector: [F64]) -> F64 { math.dot(vector, vector).sqrt() }
 
 pub simd fn add_multiple(edit total: [F64], factor: F64, addend: [F64]) {

@@ -13,12 +13,16 @@ pub type Separation =
   | same_outcomes
   // Each of these predictors separates the outcomes by itself.
   | separated_by(List<Text>)
+  // These predictors separate the outcomes together, and wouldn't if any one were left out.
+  | separated_by_combination(List<Text>)
 
 Separation is Shown {
   fn text(self) -> Text {
     cause = match self {
       :same_outcomes => "every outcome is the same"
       :separated_by(names) => "the outcomes are separated by {quoted(names, " and also by ")}"
+      :separated_by_combination(names) =>
+        "the outcomes are separated by a combination of {quoted(names, " and ")}"
     }
 
     "no finite coefficients fit best, because {cause}"
@@ -61,9 +65,11 @@ pub spec fn lists_splitters(names: [Text], predictors: [Predictor], outcomes: [F
     }
 }
 
-fn loses_by_falling(outcome: F64) -> Bool { outcome != 0.0 }
+pub fn loses_by_falling(outcome: F64) -> Bool { outcome != 0.0 }
 
-fn loses_by_rising(family: Family, outcome: F64) -> Bool { family != :logistic or outcome == 0.0 }
+pub fn loses_by_rising(family: Family, outcome: F64) -> Bool {
+  family != :logistic or outcome == 0.0
+}
 
 // Fails if the intercept, or any one predictor, separates the outcomes. This only compares numbers,
 // so rounding plays no part in it.

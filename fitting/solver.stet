@@ -3,7 +3,7 @@
 import math
 
 import ./family { Family }
-import ./least_squares { Column, Triangle, add_multiple }
+import ./least_squares { Column, Triangle, add_multiple, combine }
 import ./likelihood
 
 // What's to be fitted. The first column is the intercept's, and is all ones.
@@ -17,12 +17,6 @@ pub fn Problem.deviance(self, coefficients: [F64]) -> F64 {
   math.sum_of_pairs(@outcomes, @linear_predictors(coefficients), (outcome, linear) => {
     likelihood.deviance(@family, outcome, linear)
   })
-}
-
-fn combine(columns: [Column], coefficients: [F64], take start: List<F64>) -> List<F64> {
-  var total = start
-  for at, column in columns { add_multiple(edit total, coefficients[at], column) }
-  total
 }
 
 // No deviance is above the one before it. A NaN after the first would make this false too.

@@ -1,4 +1,6 @@
-import glm { Predictor, Separation }
+import random
+
+import glm { Family, Predictor, Separation }
 
 import ./samples { column, floats }
 
@@ -42,8 +44,93 @@ test "a group with no events is named in a Poisson fit" {
 test "outcomes that are all the same have no finite intercept, unless they're counts above 0" {
   expect glm.fit(:logistic, [noise()], [each(0.0, 1.0); 6]) fails :same_outcomes
   expect glm.fit(:poisson, [noise()], [0.0; 6]) fails :same_outcomes
-  expect glm.fit(each(glm.Family.poisson, glm.Family.gamma), [noise()], [1.0; 6]) succeeds
+  expect glm.fit(each(Family.poisson, Family.gamma), [noise()], [1.0; 6]) succeeds
 }
 
 expect "{Separation.separated_by(["a", "b"])}"
   == "no finite coefficients fit best, because the outcomes are separated by 'a' and also by 'b'"
+
+test "predictors that only separate together are named, without those that play no part" {
+  income = column("income", [1, 4, 7, 3, 6, 9])
+  costs = column("costs", [2, 5, 9, 1, 5, 8])
+  expect glm.fit(:logistic, [noise(), income, costs], answers) fails :separated_by_combination([
+    "income", "costs",
+  ])
+}
+
+test "a tie that rounding has broken still counts as a tie" {
+  a = Predictor { name: "a", values: [0.1, 0.0, 0.3, 0.2, 0.4, 0.0, 0.15] }
+  b = Predictor { name: "b", values: [0.2, 0.1, 0.0, 0.1, 0.1, 0.3, 0.15] }
+  expect glm.fit(:logistic, [a, b], floats([0, 0, 0, 1, 1, 1, 0])) fails :separated_by_combination([
+    "a", "b",
+  ])
+}
+
+test "a baseline group with no events is found, though it has no column of its own" {
+  groups = [column("east", [0, 0, 1, 1, 0, 0]), column("west", [0, 0, 0, 0, 1, 1])]
+  expect glm.fit(:poisson, groups, floats([0, 0, 3, 1, 0, 2])) fails :separated_by_combination([
+    "east", "west",
+  ])
+}
+
+test "far outliers aren't mistaken for separation" {
+  far = each(1_000_000, 1_000_000_000_000, 1_000_000_000_000_000)
+  x = column("x", [1, 2, 3, 4, 5, 6, 7, far, 2 * far, 3 * far, 4 * far])
+  z = column("z", [1, 5, 2, 4, 3, 1, 5, 3, 3, 3, 3])
+  expect glm.fit(:logistic, [x, z], floats([0, 0, 0, 0, 0, 0, 0, 1, 0, 1, 0])) succeeds
+}
+
+fn cross(a: [Int; 3], b: [Int; 3]) -> [Int; 3] {
+  [a[1] * b[2] - a[2] * b[1], a[2] * b[0] - a[0] * b[2], a[0] * b[1] - a[1] * b[0]]
+}
+
+// An exact model for two independent predictors. If any line separates the points, then one that
+// passes through two of them does.
+fn some_line_separates(family: Family, rows: [[Int; 3]], outcomes: [Int]) -> Bool {
+  rows.any(a => rows.any(b => {
+    line = cross(a, b)
+    sides = rows.map(row => row[0] * line[0] + row[1] * line[1] + row[2] * line[2])
+    var fits = sides.any(side => side != 0)
+    for at, side in sides {
+      if side < 0 and outcomes[at] > 0 { fits = false }
+      if side > 0 and (outcomes[at] == 0 or family == :poisson) { fits = false }
+    }
+
+    fits
+  }))
+}
+
+test "on small grids, a fit is refused as separated just when a line separates it" (seed: u32) {
+  family = each(Family.logistic, Family.poisson)
+  var rng = random.new(seed)
+  for _ in 0..10 {
+    // The first three rows keep the columns independent.
+    corners: List<[Int; 3]> = [[1, 0, 0], [1, 3, 1], [1, 1, 2]]
+    rows = corners + List.filled_by(rng.below(7), _ => [1, rng.below(4), rng.below(4)])
+    outcomes =
+      rows.map(_ => if family == :logistic { rng.below(2) } else { max(rng.below(7) - 3, 0) })
+    predictors = [column("a", rows.map(row => row[1])), column("b", rows.map(row => row[2]))]
+    if some_line_separates(family, rows, outcomes) {
+      expect glm.fit(family, predictors, floats(outcomes)) fails Separation(_)
+    } else {
+      expect glm.fit(family, predictors, floats(outcomes)) succeeds
+    }
+  }
+}
+
+test "a hidden rule on three of many predictors is found" (seed: u32) {
+  var rng = random.new(seed)
+  predictors = List.filled_by(7, at => Predictor {
+    name: "x{at}",
+    values: List.filled_by(200, _ => rng.normal()),
+  })
+
+  outcomes = List.filled_by(200, row => {
+    score = predictors[1].values[row] - predictors[2].values[row] + predictors[5].values[row]
+    if score > 0.3 { 1.0 } else { 0.0 }
+  })
+
+  expect glm.fit(:logistic, predictors, outcomes) fails :separated_by_combination([
+    "x1", "x2", "x5",
+  ])
+}

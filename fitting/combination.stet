@@ -1,0 +1,119 @@
+// Finds predictors that separate the outcomes together, where none does alone.
+//
+// Each row is a wall that the coefficients mustn't cross, since that row would lose. The search
+// starts toward the sum of the ways in which rows gain, and slides along each wall that it meets.
+// Any separating direction has a part along that sum, so one is left if and only if one exists.
+
+import math
+
+import ./cone { Cone }
+import ./design { Scaling, median }
+import ./family { Family }
+import ./least_squares { Column, combine }
+import ./separation { Separation, loses_by_falling, loses_by_rising }
+import ./solver { Problem }
+
+// The search takes a move this small for rounding error. Rows and directions have a size of
+// about 1.
+const search_tolerance = 1e-12
+
+// Rows that overlap by less than this share of their terms count as tied, as 0.1 + 0.2 and 0.3 do.
+const tie_tolerance = 1e-10
+
+// The search has needed up to about three walls for each column. This only stops one that rounding
+// has sent in circles, and leaves its data to the solver, which won't converge if it's separated.
+const walls_per_column = 100
+
+// Fails if some predictors separate the outcomes, and names a set from which none can be left out.
+pub fn check_combinations(problem: Problem, scalings: [Scaling]) {
+  Problem { family, outcomes, .. } = problem
+  if scalings.size < 2 or outcomes.all(outcome => pull(family, outcome) == 0.0) { return }
+
+  var columns = balanced(problem.columns), names = scalings.map(scaling => scaling.name)
+  var direction = separating_direction(family, columns, outcomes) else return
+  for at in reverse 1..columns.size {
+    column = columns.remove(at)
+    if direction[at] == 0.0 {
+      _ = direction.remove(at)
+    } else if separating_direction(family, columns, outcomes) is some(without) {
+      direction = without
+    } else {
+      columns.insert(at, column)
+      continue
+    }
+
+    _ = names.remove(at - 1)
+  }
+
+  fail Separation.separated_by_combination(names)
+}
+
+// 1 if the row gains from a higher linear predictor without end, -1 if from a lower one, or else 0.
+fn pull(family: Family, outcome: F64) -> F64 {
+  if not loses_by_rising(family, outcome) {
+    1.0
+  } else if loses_by_falling(outcome) {
+    0.0
+  } else {
+    -1.0
+  }
+}
+
+// Scales each column by its typical value, and then each row by its largest. Neither changes
+// whether the data is separated, and together they keep an outlier from making the other rows look
+// alike.
+fn balanced(columns: [Column]) -> List<Column> {
+  var scaled = columns.map(column => {
+    typical = median(column.filter(value => value != 0.0).map(value => value.abs()))
+    column.map(value => value / max(typical, F64.smallest_normal()))
+  })
+
+  var largest = copy scaled[0]
+  for column in scaled {
+    for at, value in column { largest[at] = max(largest[at], value.abs()) }
+  }
+
+  for edit column in scaled {
+    for at, edit value in column { value /= largest[at] }
+  }
+
+  scaled
+}
+
+fn separating_direction(family: Family, columns: [Column], outcomes: [F64]) -> List<F64>? {
+  pulls = outcomes.map(outcome => pull(family, outcome))
+  var cone = Cone(columns.map(column => math.dot(column, pulls)))
+  for _ in 0..walls_per_column * columns.size {
+    direction = try cone.direction()
+    moves = combine(columns, direction, List.filled(pulls.size, 0.0))
+    worst =
+      try List.filled_by(pulls.size, at => gain(pulls[at], moves[at])).find_min_by(each => each)
+    if gain(pulls[worst], moves[worst]) >= -search_tolerance {
+      cleaned = direction.map(each => if each.abs() <= search_tolerance { 0.0 } else { each })
+      return if is_separating(columns, pulls, cleaned) { cleaned } else { none }
+    }
+
+    cone.add_wall(columns.map(column => -moves[worst].sign() * column[worst]))
+  }
+
+  none
+}
+
+// Above 0 if the row gains by this move of its linear predictor, and below 0 if it loses.
+fn gain(pull: F64, moved: F64) -> F64 {
+  if pull == 0.0 { -moved.abs() } else { pull * moved }
+}
+
+// Checks the search's answer: some row gains and none loses, each judged by the size of its own
+// terms.
+fn is_separating(columns: [Column], pulls: [F64], direction: [F64]) -> Bool {
+  var some_row_gains = false
+  for row, row_pull in pulls {
+    moved = math.sum_of_pairs(columns, direction, (column, step) => column[row] * step)
+    size = math.sum_of_pairs(columns, direction, (column, step) => (column[row] * step).abs())
+    if gain(row_pull, moved) < -tie_tolerance * size { return false }
+    if gain(row_pull, moved) > tie_tolerance * size { some_row_gains = true }
+  }
+
+  some_row_gains
+}
