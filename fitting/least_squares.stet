@@ -90,6 +90,11 @@ pub fn combine(columns: [Column], coefficients: [F64], take start: List<F64>) ->
   total
 }
 
+// A vector that's all zeros, apart from one entry.
+pub fn axis(size: Size, entry: Int, length: F64) -> List<F64> {
+  List.filled_by(size, at => if at == entry { length } else { 0.0 })
+}
+
 pub fn norm(vector: [F64]) -> F64 { math.dot(vector, vector).sqrt() }
 
 pub simd fn add_multiple(edit total: [F64], factor: F64, addend: [F64]) {

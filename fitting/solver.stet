@@ -3,7 +3,7 @@
 import math
 
 import ./family { Family }
-import ./least_squares { Column, Triangle, add_multiple, combine }
+import ./least_squares { Column, Triangle, add_multiple, axis, combine }
 import ./likelihood
 
 // What's to be fitted. The first column is the intercept's, and is all ones.
@@ -55,8 +55,8 @@ fn Descent.step_or_shorten(edit self, problem: Problem, change: [F64]) -> Bool {
   false
 }
 
-// `step_limit` means that the steps ran out. `precision` means that there was no next step to take,
-// because the numbers overflowed or rounding hid which way is better.
+// `step_limit` means that the steps ran out while the deviance was still falling. `precision` means
+// that the numbers overflowed, or that rounding hid which way is better.
 pub type StopReason = step_limit | precision
 pub data NotConverged { reason: StopReason, deviances: List<F64> }
 
@@ -64,7 +64,7 @@ NotConverged is Shown {
   fn text(self) -> Text {
     match @reason {
       :step_limit => "the fit didn't converge within max_steps steps"
-      :precision => "the fit didn't converge, because the data is too extreme for 64-bit floats"
+      :precision => "the fit didn't converge: the data is nearly separated, or too extreme"
     }
   }
 }
@@ -91,7 +91,8 @@ fn descend(problem: Problem, start: [F64], max_steps: Size) -> Descent {
     if not descent.step_or_shorten(problem, step.change) { fail descent.stopped(:precision) }
   }
 
-  fail descent.stopped(:step_limit)
+  is_stuck = descent.deviances.last_items(2) is [before, after] and before == after
+  fail descent.stopped(if is_stuck { :precision } else { :step_limit })
 }
 
 fn Descent.stopped(self, reason: StopReason) -> NotConverged {
@@ -108,12 +109,13 @@ fn next_step(problem: Problem, descent: Descent) -> Step? {
   weights =
     List.filled_by(linear.size, at => likelihood.curvature(family, outcomes[at], linear[at]))
   gradient = columns.map(column => math.dot(column, scores))
-  change = Triangle(columns, weights).solve(gradient)
+  triangle = Triangle(columns, weights)
+  change = triangle.solve(gradient)
   if not (descent.deviance().is_finite() and change.all(each => each.is_finite())) { return none }
 
-  expected_gain = math.dot(gradient, change)
-  is_last =
-    expected_gain <= rounding_error(problem, descent, scores) and is_short(columns, change, linear)
+  is_last = math.dot(gradient, change) <= rounding_error(problem, descent, scores)
+    and is_short(columns, change, linear)
+    and is_trustworthy(columns, scores, linear, triangle)
   Step { change, is_last }
 }
 
@@ -144,4 +146,16 @@ fn is_short(columns: [Column], change: [F64], linear: [F64]) -> Bool {
   }
 
   true
+}
+
+// A step can also be short because rounding has wiped out the rows with tiny weights, either from
+// the triangle or from the gradient. So the gradient's worst rounding error has to give a short
+// step too.
+fn is_trustworthy(columns: [Column], scores: [F64], linear: [F64], triangle: Triangle) -> Bool {
+  errors = List.filled_by(columns.size, at => {
+    axis(columns.size, at, F64.epsilon() * weighted_size(columns[at], scores))
+  })
+
+  worst = errors.max_by(error => triangle.spread(error)) else panic("the intercept has a column")
+  triangle.first_dependent(1e-13) is none and is_short(columns, triangle.solve(worst), linear)
 }

@@ -1,3 +1,5 @@
+import random
+
 // A problem with one predictor and no exposures.
 fn line(family: Family, xs: [F64], outcomes: [F64]) -> Problem {
   Problem {
@@ -60,4 +62,15 @@ test "running out of steps or of precision is reported" {
     reason: :precision,
     ..,
   }
+}
+
+test "the solver doesn't converge once rounding has hidden the separated rows" (seed: u32) {
+  family = each(Family.logistic, Family.poisson)
+  var rng = random.new(seed)
+
+  // The rows at `tie` have both outcomes, and the ones above it are all 0.
+  tie = rng.float()
+  xs = [tie, tie] + List.filled_by(1 + rng.below(4), _ => tie + 0.1 + rng.float())
+  outcomes = [1.0] + List.filled(xs.size - 1, 0.0)
+  expect solve(line(family, xs, outcomes), 200) fails NotConverged { .. }
 }

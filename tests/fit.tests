@@ -1,3 +1,6 @@
+import math
+import random
+
 import glm { Predictor }
 
 import ./samples { Sample, agree, clotting, column, doctors, exams, floats }
@@ -71,4 +74,55 @@ test "a fit that's cut short fails, with its deviances so far" {
     reason: :step_limit,
     deviances: [_, _, _],
   }
+}
+
+test "data whose best fit is beyond the reach of floats isn't called converged" {
+  // This isn't quite separated, but its best fit has means of about exp(-5000).
+  b = Predictor { name: "b", values: [0.6086, -5.1052, 5.5241, 0.7008, 9332.9] }
+  expect glm.fit(:poisson, [column("a", [3, 2, 3, 2, 0]), b], floats([
+    0, 91690, 0, 5, 0,
+  ])) fails glm.NotConverged { reason: :precision, .. }
+}
+
+// A row's pull on the coefficients, by the textbook's formulas.
+fn pull(family: glm.Family, outcome: F64, linear: F64) -> F64 {
+  match family {
+    :logistic => outcome - 1.0 / (1.0 + (-linear).exp())
+    :poisson => outcome - linear.exp()
+    :gamma => outcome / linear.exp() - 1.0
+  }
+}
+
+test "on skewed random data, the fit ends where the pulls on each coefficient cancel" (seed: u32) {
+  family = each(glm.Family.all)
+  var rng = random.new(seed)
+  predictors = List.filled_by(3, at => Predictor {
+    name: "x{at}",
+    values: List.filled_by(80, _ => rng.normal().exp()),
+  })
+
+  exposures = List.filled_by(80, _ => rng.normal().exp())
+  outcomes = predictors[0].values.map(x => {
+    size = (x.ln() + 2.0 * rng.normal()).exp()
+    match family {
+      :logistic => if size > 1.0 { 1.0 } else { 0.0 }
+      :poisson => size.floor()
+      :gamma => size
+    }
+  })
+
+  model = glm.fit(family, predictors, outcomes, exposures)
+  coefficients = model.coefficients()
+  pulls = List.filled_by(80, row => {
+    var linear = coefficients[0] + exposures[row].ln()
+    for at, predictor in predictors { linear += coefficients[at + 1] * predictor.values[row] }
+    pull(family, outcomes[row], linear)
+  })
+
+  for values in [List.filled(80, 1.0)] + predictors.map(predictor => predictor.values) {
+    size = math.sum_of_pairs(values, pulls, (value, each) => (value * each).abs())
+    expect math.dot(values, pulls).abs() <= 1e-6 * size
+  }
+
+  expect model.deviances().reversed().is_sorted()
 }
