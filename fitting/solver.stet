@@ -30,6 +30,11 @@ pub type Descent { pub readonly coefficients: List<F64>, pub readonly deviances:
 
 pub fn Descent.deviance(self) -> F64 { @deviances[@deviances.size - 1] }
 
+// The latest deviance really is that of the latest coefficients.
+pub spec fn Descent.is_measured_on(self, problem: Problem) -> Bool {
+  identical(@deviance(), problem.deviance(@coefficients))
+}
+
 // Moves by this fraction of `change`, unless the deviance would rise. Returns whether it moved.
 fn Descent.try_step(edit self, problem: Problem, change: [F64], fraction: F64) -> Bool {
   var trial = copy @coefficients
@@ -71,6 +76,8 @@ NotConverged is Shown {
 
 // Finds the coefficients with the least deviance, starting from the best model with no predictors.
 pub fn solve(problem: Problem, max_steps: Size) -> Descent {
+  claim if succeeds { result.is_measured_on(problem) }
+
   Problem { family, columns, outcomes, offsets } = problem
   intercept = likelihood.starting_intercept(family, outcomes, offsets)
   baseline =
@@ -79,6 +86,8 @@ pub fn solve(problem: Problem, max_steps: Size) -> Descent {
 }
 
 fn descend(problem: Problem, start: [F64], max_steps: Size) -> Descent {
+  claim if succeeds { result.is_measured_on(problem) }
+
   var descent = Descent { coefficients: start, deviances: [problem.deviance(start)] }
   for _ in 0..max_steps {
     step = next_step(problem, descent) else fail descent.stopped(:precision)
