@@ -14,6 +14,9 @@ import ./fitting/solver { Problem }
 pub type Family = families.Family
 pub type Predictor = input.Predictor
 pub type Model = model.Model
+pub type Level = model.Level
+pub type Interval = model.Interval
+pub type Estimate = model.Estimate
 
 pub type InputError = errors.InputError
 pub type Length = errors.Length

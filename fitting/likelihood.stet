@@ -55,6 +55,14 @@ pub fn information(family: Family, linear: F64) -> F64 {
   }
 }
 
+// The square of the row's distance from its mean, over the variance that the family expects.
+pub fn pearson(family: Family, outcome: F64, linear: F64) -> F64 {
+  distance = score(family, outcome, linear)
+
+  // The mean of a far outlier can round to exactly its outcome, and its variance to 0.
+  if distance == 0.0 { 0.0 } else { distance * (distance / information(family, linear)) }
+}
+
 // The best intercept for a model with no predictors. For a logistic model whose exposures differ,
 // it's only a place to start.
 pub fn starting_intercept(family: Family, outcomes: [F64], offsets: [F64]) -> F64 {

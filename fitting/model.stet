@@ -3,17 +3,38 @@
 import math
 
 import ./design { Scaling }
+import ./distributions { Reference }
 import ./family { Family }
+import ./least_squares { Triangle, axis }
+import ./likelihood
 import ./solver { Descent, Problem, never_rises }
 
-pub type Model { scalings: List<Scaling>, problem: Problem, descent: Descent }
+part estimates
+
+// `information` gives the coefficients' variances for a dispersion of 1, and `pearson` is the sum
+// of the squared Pearson residuals.
+pub type Model {
+  scalings: List<Scaling>,
+  problem: Problem,
+  descent: Descent,
+  information: Triangle,
+  pearson: F64,
+}
 
 pub fn assemble(
   take scalings: List<Scaling>,
   take problem: Problem,
   take descent: Descent,
 ) -> Model {
-  Model { scalings, problem, descent }
+  family = problem.family
+  linears = problem.linear_predictors(descent.coefficients)
+  information =
+    Triangle(problem.columns, linears.map(linear => likelihood.information(family, linear)))
+  pearson = math.sum_of_pairs(problem.outcomes, linears, (outcome, linear) => {
+    likelihood.pearson(family, outcome, linear)
+  })
+
+  Model { scalings, problem, descent, information, pearson }
 }
 
 pub fn Model.family(self) -> Family { @problem.family }
@@ -48,3 +69,30 @@ pub fn Model.deviances(self) -> [F64] {
 
 // The number of rows, less the number of coefficients.
 pub fn Model.residual_degrees(self) -> Int { @problem.outcomes.size - @problem.columns.size }
+
+// How many times as much the outcomes vary as a dispersion of 1 would allow, by Pearson's
+// statistic. For a gamma model it's the squared coefficient of variation. It's none if no degrees
+// are left.
+pub fn Model.dispersion(self) -> F64? {
+  if @residual_degrees() > 0 { @pearson / F64(@residual_degrees()) } else { none }
+}
+
+// The dispersion that intervals and tests go by. Only the gamma family leaves it to the data.
+fn Model.assumed_dispersion(self) -> F64 {
+  if @family() != :gamma { return 1.0 }
+  @dispersion() else panic("a gamma model has more rows than coefficients")
+}
+
+fn Model.reference(self) -> Reference {
+  if @family() == :gamma { :estimated_dispersion(@residual_degrees()) } else { :known_dispersion }
+}
+
+// The chance of so large a squared effect, or drop in deviance, if the true effect were none.
+fn Model.p_value(self, statistic: F64, degrees: Int) -> F64 {
+  // An exact gamma fit has a dispersion of 0, and no effect at all mustn't become 0 over 0.
+  if statistic == 0.0 {
+    1.0
+  } else {
+    @reference().tail(statistic / @assumed_dispersion(), degrees)
+  }
+}

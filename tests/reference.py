@@ -2,7 +2,7 @@
 
 It uses the textbook method (Fisher scoring on the raw columns) and shares nothing with the package.
 """
-from mpmath import diag, exp, log, matrix, mp, mpf, nstr, sqrt
+from mpmath import betainc, diag, erfc, exp, findroot, log, matrix, mp, mpf, nstr, sqrt
 
 mp.dps = 50
 
@@ -42,11 +42,23 @@ def fit(family, columns, ys, exposures):
         linear = x * coefficients + offsets
     dispersion = sum((y - m) ** 2 / v for y, m, v in zip(ys, means, variances)) / (n - x.cols)
     scale = dispersion if family == "gamma" else 1
+    errors = [sqrt(scale * covariance[j, j]) for j in range(x.cols)]
+
+    def tail(z):
+        degrees = mpf(n - x.cols)
+        if family == "gamma":
+            return betainc(degrees / 2, 0.5, 0, degrees / (degrees + z * z), regularized=True)
+        return erfc(abs(z) / sqrt(2))
+
+    critical = findroot(lambda z: tail(z) - mpf("0.05"), 2)
     return {
         "coefficients": list(coefficients),
         "deviance": [sum(deviance(family, y, m) for y, m in zip(ys, means))],
         "dispersion": [dispersion],
-        "standard errors": [sqrt(scale * covariance[j, j]) for j in range(x.cols)],
+        "standard errors": errors,
+        "p-values": [tail(b / e) for b, e in zip(coefficients, errors)],
+        "low ratios": [exp(b - critical * e) for b, e in zip(coefficients, errors)],
+        "high ratios": [exp(b + critical * e) for b, e in zip(coefficients, errors)],
     }
 
 

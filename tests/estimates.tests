@@ -1,0 +1,64 @@
+import glm { Estimate, Interval }
+
+import ./samples { agree, clotting, column, doctors, exams, floats }
+
+fn ends(interval: Interval) -> List<F64> { [interval.low, interval.high] }
+
+// The standard error, the p-value and the ends of the ratio's interval.
+fn numbers(estimate: Estimate) -> List<F64> {
+  [estimate.standard_error, estimate.p_value] + ends(estimate.ratio)
+}
+
+test "odds ratios match the reference" {
+  model = exams().fit()
+  hours = model.estimates()[0]
+  expect hours.name == "hours"
+    and agree([hours.coefficient, hours.ratio.value], [1.50464542837, 4.50255686833])
+  expect agree(
+    numbers(hours),
+    [0.628720845945, 0.0167028073404, 1.31307959473, 15.4392912918],
+    1e-6,
+  )
+  expect agree(ends(model.baseline()), [0.000537168429416, 0.534604531779], 1e-6)
+}
+
+test "rate ratios match the reference" {
+  model = doctors().fit()
+  estimates = model.estimates()
+  expect estimates.map(estimate => estimate.name) == ["smokes", "age"]
+  expect agree(
+    numbers(estimates[0]),
+    [0.107196076229, 0.00015009942649, 1.21685502405, 1.85237866602],
+    1e-6,
+  )
+  expect agree(
+    numbers(estimates[1]),
+    [0.0029045045096, 4.14399668392e-182, 1.08100443853, 1.09338248997],
+    1e-6,
+  )
+  expect agree(ends(model.baseline()), [1.60970196856e-5, 3.66248514221e-5], 1e-6)
+  expect agree([model.dispersion() else 0.0], [8.81532096303])
+}
+
+test "a gamma model estimates its dispersion, and uses Student's t" {
+  model = clotting().fit()
+  expect agree([model.dispersion() else 0.0], [0.166192664504])
+  expect agree(
+    numbers(model.estimates()[1]),
+    [0.1921762296, 0.0258447982686, 0.412768540345, 0.936467554088],
+    1e-6,
+  )
+  expect agree(ends(model.baseline()), [44.4500398035, 96.9771543128], 1e-6)
+}
+
+test "two counts give the textbook interval at another level, with no degrees left" {
+  model = glm.fit(:poisson, [column("after", [0, 1])], [20.0, 30.0], exposures: [2.0, 1.0])
+  factor = (2.5758293035489 * (1.0 / 20.0 + 1.0 / 30.0).sqrt()).exp()
+  expect agree(ends(model.estimates(level: 0.99)[0].ratio), [3.0 / factor, 3.0 * factor])
+  expect model.dispersion() is none
+}
+
+test "a gamma model that fits exactly has intervals of no width, and no NaN" {
+  model = glm.fit(:gamma, [column("x", [1, 2, 3, 4])], floats([1, 1, 1, 1]))
+  expect numbers(model.estimates()[0]) == [0.0, 1.0, 1.0, 1.0]
+}
