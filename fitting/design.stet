@@ -21,6 +21,10 @@ pub fn Scaling.new(predictor: Predictor) -> Scaling {
 
 pub fn Scaling.apply(self, value: F64) -> F64 { value.ldexp(-@exponent) - @center }
 
+pub fn Scaling.column(self, predictor: Predictor) -> Column {
+  predictor.values.map(value => @apply(value))
+}
+
 // Converts an amount per unit of the column to an amount per unit of the predictor.
 pub fn Scaling.per_unit(self, amount: F64) -> F64 { amount.ldexp(-@exponent) }
 
@@ -43,9 +47,7 @@ pub fn independent_columns(
 ) -> List<Column> {
   ones = List.filled(row_count, 1.0)
   var columns: List<Column> = [ones]
-  for at, scaling in scalings {
-    columns.push(predictors[at].values.map(value => scaling.apply(value)))
-  }
+  for at, scaling in scalings { columns.push(scaling.column(predictors[at])) }
 
   if Triangle(columns, ones).first_dependent(redundancy_tolerance) is some(column) {
     fail InputError.redundant_predictor(scalings[column - 1].name)

@@ -13,6 +13,7 @@ pub type InputError =
   | impossible_exposures(List<Int>)
   | redundant_predictor(Text)
   | too_few_rows(Int)
+  | missing_predictor(Text)
 
 pub data Length { expected: Int, found: Int }
 
@@ -32,6 +33,7 @@ InputError is Shown {
       :redundant_predictor(name) =>
         "the predictor '{name}' is constant, or a combination of the predictors before it"
       :too_few_rows(needed) => "this model needs at least {needed} rows"
+      :missing_predictor(name) => "the model needs values for the predictor '{name}'"
     }
   }
 }

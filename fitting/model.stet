@@ -4,12 +4,14 @@ import math
 
 import ./design { Scaling }
 import ./distributions { Reference }
+import ./errors { InputError }
 import ./family { Family }
-import ./least_squares { Triangle, axis }
+import ./input { Predictor }
+import ./least_squares { Column, Triangle, axis, combine }
 import ./likelihood
 import ./solver { Descent, Problem, never_rises }
 
-part estimates
+part estimates, predictions
 
 // `information` gives the coefficients' variances for a dispersion of 1, and `pearson` is the sum
 // of the squared Pearson residuals.
@@ -38,6 +40,8 @@ pub fn assemble(
 }
 
 pub fn Model.family(self) -> Family { @problem.family }
+
+fn Model.position(self, name: Str) -> Int? { @scalings.find_where(scaling => scaling.name == name) }
 
 // The intercept and then each predictor's coefficient, as logs of odds, rates or means.
 pub fn Model.coefficients(self) -> List<F64> {
