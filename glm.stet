@@ -17,6 +17,8 @@ pub type Model = model.Model
 pub type Level = model.Level
 pub type Interval = model.Interval
 pub type Estimate = model.Estimate
+pub type DevianceTest = model.DevianceTest
+pub type Overdispersion = model.Overdispersion
 
 pub type InputError = errors.InputError
 pub type Length = errors.Length
@@ -33,7 +35,7 @@ pub fn fit(
   predictors: [Predictor],
   outcomes: [F64],
   exposures: [F64]? = none,
-  max_steps: Size = 100,
+  max_steps: Size = solver.default_max_steps,
 ) -> Model fails InputError | Separation | NotConverged {
   claim (fails InputError.impossible_outcomes(_, _))
     == (any outcome in outcomes { not is_possible(family, outcome) })

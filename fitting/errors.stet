@@ -14,6 +14,7 @@ pub type InputError =
   | redundant_predictor(Text)
   | too_few_rows(Int)
   | missing_predictor(Text)
+  | unknown_predictor(Text)
 
 pub data Length { expected: Int, found: Int }
 
@@ -34,6 +35,7 @@ InputError is Shown {
         "the predictor '{name}' is constant, or a combination of the predictors before it"
       :too_few_rows(needed) => "this model needs at least {needed} rows"
       :missing_predictor(name) => "the model needs values for the predictor '{name}'"
+      :unknown_predictor(name) => "the model has no predictor named '{name}'"
     }
   }
 }

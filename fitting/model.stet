@@ -9,9 +9,9 @@ import ./family { Family }
 import ./input { Predictor }
 import ./least_squares { Column, Triangle, axis, combine }
 import ./likelihood
-import ./solver { Descent, Problem, never_rises }
+import ./solver { Descent, NotConverged, Problem, default_max_steps, never_rises }
 
-part estimates, predictions
+part deviance_tests, estimates, overdispersion, predictions
 
 // `information` gives the coefficients' variances for a dispersion of 1, and `pearson` is the sum
 // of the squared Pearson residuals.

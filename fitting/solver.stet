@@ -9,6 +9,10 @@ import ./likelihood
 // What's to be fitted. The first column is the intercept's, and is all ones.
 pub data Problem { family: Family, columns: List<Column>, outcomes: List<F64>, offsets: List<F64> }
 
+pub fn Problem.with_columns(self, take columns: List<Column>) -> Problem {
+  Problem { family: @family, columns, outcomes: @outcomes, offsets: @offsets }
+}
+
 pub fn Problem.linear_predictors(self, coefficients: [F64]) -> List<F64> {
   combine(@columns, coefficients, @offsets)
 }
@@ -74,14 +78,17 @@ NotConverged is Shown {
   }
 }
 
+// Most fits take fewer than 10 steps. One with a far outlier, or that's nearly separated, takes
+// dozens.
+pub const default_max_steps = 100
+
 // Finds the coefficients with the least deviance, starting from the best model with no predictors.
 pub fn solve(problem: Problem, max_steps: Size) -> Descent {
   claim if succeeds { result.is_measured_on(problem) }
 
   Problem { family, columns, outcomes, offsets } = problem
   intercept = likelihood.starting_intercept(family, outcomes, offsets)
-  baseline =
-    descend(Problem { family, columns: [columns[0]], outcomes, offsets }, [intercept], max_steps)
+  baseline = descend(problem.with_columns([columns[0]]), [intercept], max_steps)
   descend(problem, baseline.coefficients + List.filled(columns.size - 1, 0.0), max_steps)
 }
 

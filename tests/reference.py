@@ -2,7 +2,7 @@
 
 It uses the textbook method (Fisher scoring on the raw columns) and shares nothing with the package.
 """
-from mpmath import betainc, diag, erfc, exp, findroot, log, matrix, mp, mpf, nstr, sqrt
+from mpmath import betainc, diag, erfc, exp, findroot, gammainc, log, matrix, mp, mpf, nstr, sqrt
 
 mp.dps = 50
 
@@ -62,6 +62,16 @@ def fit(family, columns, ys, exposures):
     }
 
 
+def deviance_test(family, columns, kept, ys, exposures):
+    full = fit(family, columns, ys, exposures)
+    drop = fit(family, kept, ys, exposures)["deviance"][0] - full["deviance"][0]
+    degrees, residual = mpf(len(columns) - len(kept)), mpf(len(ys) - len(columns) - 1)
+    if family != "gamma":
+        return [drop, gammainc(degrees / 2, drop / 2, regularized=True)]
+    share = residual / (residual + drop / full["dispersion"][0])
+    return [drop, betainc(residual / 2, degrees / 2, 0, share, regularized=True)]
+
+
 def show(name, values):
     print(f"  {name}: {', '.join(nstr(value, 12) for value in values)}")
 
@@ -71,3 +81,5 @@ for name, (family, columns, ys, exposures) in SAMPLES.items():
     for key, values in fit(family, columns, ys, exposures).items():
         show(key, values)
     show("null deviance", fit(family, [], ys, exposures)["deviance"])
+    show("against null", deviance_test(family, columns, [], ys, exposures))
+    show("without the first", deviance_test(family, columns, columns[1:], ys, exposures))

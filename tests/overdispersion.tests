@@ -1,0 +1,64 @@
+import random
+
+import glm { Model, Predictor }
+
+import ./samples { agree, clotting, doctors, exams, floats }
+
+test "counts that vary too much get a warning that says by how much" {
+  warning = doctors().fit().overdispersion() else panic("expected a warning")
+  expect agree([warning.dispersion], [8.81532096303]) and warning.p_value < 1e-6
+  expect "{warning}".starts_with("the counts vary 8.82 times as much as a Poisson model allows")
+}
+
+test "the warning starts where the chance falls below 5%" {
+  // With only an intercept the statistic is Pearson's, which is 3.6 and then 4. The limit is 3.84.
+  expect glm.fit(:poisson, [], floats([2, 8])).overdispersion() is none
+  expect glm.fit(:poisson, [], floats([4, 12])).overdispersion() is some(warning)
+    and agree([warning.dispersion, warning.p_value], [4.0, 0.0455002638964])
+}
+
+test "steady counts, other families and models with no degrees left get no warning" {
+  expect glm.fit(:poisson, [], floats([50, 50, 51, 49])).overdispersion() is none
+  expect each(exams(), clotting()).fit().overdispersion() is none
+  expect glm.fit(:poisson, [], [7.0]).overdispersion() is none
+}
+
+// Counts the arrivals of a Poisson process up to the time `mean`.
+fn draw_count(edit rng: random.Rng, mean: F64) -> F64 {
+  var count = 0.0, time = 0.0
+  loop {
+    time -= (1.0 - rng.float()).ln()
+    if time > mean { return count }
+    count += 1.0
+  }
+}
+
+// Fits counts whose true rate ratio is e. `noise` is the spread of a cause that the model can't
+// see.
+fn simulated(edit rng: random.Rng, row_count: Size, rate: F64, noise: F64) -> Model {
+  xs = List.filled_by(row_count, _ => rng.normal())
+  counts = xs.map(x => draw_count(edit rng, rate * (x + noise * rng.normal()).exp()))
+  glm.fit(:poisson, [Predictor { name: "x", values: xs }], counts)
+}
+
+test "true Poisson counts are seldom warned about, even rare ones, and their intervals hold" {
+  (row_count, rate) = each((30, 10.0), (300, 0.05))
+  var rng = random.new(1), warned = 0, covered = 0
+  for _ in 0..400 {
+    model = simulated(edit rng, row_count, rate, 0.0)
+    ratio = model.estimates()[0].ratio
+    if model.overdispersion() is not none { warned += 1 }
+    if ratio.low < (1.0).exp() < ratio.high { covered += 1 }
+  }
+
+  // These are 5% and 95% of 400, give or take three standard deviations.
+  expect 7 <= warned <= 33
+  expect 367 <= covered <= 393
+}
+
+test "counts with a hidden cause are warned about" {
+  var rng = random.new(1)
+  for _ in 0..50 {
+    expect simulated(edit rng, 100, 5.0, 0.6).overdispersion() is not none
+  }
+}
