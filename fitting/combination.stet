@@ -20,7 +20,7 @@ const search_tolerance = 1e-12
 // Rows that overlap by less than this share of their terms count as tied, as 0.1 + 0.2 and 0.3 do.
 const tie_tolerance = 1e-10
 
-// The search has needed up to about three walls for each column. This only stops one that rounding
+// In trials the search needed at most five walls for each column. This only stops one that rounding
 // has sent in circles, and leaves its data to the solver, which won't converge if it's separated.
 const walls_per_column = 100
 
@@ -29,23 +29,34 @@ pub fn check_combinations(problem: Problem, scalings: [Scaling]) {
   Problem { family, outcomes, .. } = problem
   if scalings.size < 2 or outcomes.all(outcome => pull(family, outcome) == 0.0) { return }
 
-  var columns = balanced(problem.columns), names = scalings.map(scaling => scaling.name)
-  var direction = separating_direction(family, columns, outcomes) else return
-  for at in reverse 1..columns.size {
-    column = columns.remove(at)
-    if direction[at] == 0.0 {
-      _ = direction.remove(at)
-    } else if separating_direction(family, columns, outcomes) is some(without) {
-      direction = without
-    } else {
-      columns.insert(at, column)
-      continue
-    }
+  columns = balanced(problem.columns)
+  pulls = outcomes.map(outcome => pull(family, outcome))
+  direction = separating_direction(columns, pulls) else return
+  needed = needed_columns(columns, pulls, direction)
+  fail Separation.separated_by_combination(needed.map(column => scalings[column - 1].name))
+}
 
-    _ = names.remove(at - 1)
+// Narrows the predictors' columns down to some that still separate the outcomes.
+fn needed_columns(columns: [Column], pulls: [F64], direction: [F64]) -> List<Int> {
+  // The cause is usually a few columns with large parts in the direction, and a search of a few is
+  // far quicker than one of all.
+  ranked =
+    List.filled_by(columns.size - 1, at => at + 1).sorted_by(column => -direction[column].abs())
+  var count = 2
+  while count < ranked.size and not separate(columns, ranked[..count], pulls) { count *= 2 }
+
+  var needed = copy ranked.first_items(count)
+  for candidate in reverse ranked.first_items(count) {
+    others = needed.filter(column => column != candidate)
+    if separate(columns, others, pulls) { needed = others }
   }
 
-  fail Separation.separated_by_combination(names)
+  needed.sorted()
+}
+
+// Whether the intercept and the chosen columns separate the outcomes.
+fn separate(columns: [Column], chosen: [Int], pulls: [F64]) -> Bool {
+  separating_direction([columns[0]] + chosen.map(column => columns[column]), pulls) is not none
 }
 
 // 1 if the row gains from a higher linear predictor without end, -1 if from a lower one, or else 0.
@@ -80,8 +91,7 @@ fn balanced(columns: [Column]) -> List<Column> {
   scaled
 }
 
-fn separating_direction(family: Family, columns: [Column], outcomes: [F64]) -> List<F64>? {
-  pulls = outcomes.map(outcome => pull(family, outcome))
+fn separating_direction(columns: [Column], pulls: [F64]) -> List<F64>? {
   var cone = Cone(columns.map(column => math.dot(column, pulls)))
   for _ in 0..walls_per_column * columns.size {
     direction = try cone.direction()

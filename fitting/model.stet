@@ -1,6 +1,7 @@
 // A fit that has converged, and what can be asked of it.
 
 import math
+import unicode
 
 import ./design { Scaling }
 import ./distributions { Reference }
@@ -11,7 +12,7 @@ import ./least_squares { Column, Triangle, axis, combine }
 import ./likelihood
 import ./solver { Descent, NotConverged, Problem, default_max_steps, never_rises }
 
-part deviance_tests, estimates, overdispersion, predictions
+part deviance_tests, estimates, overdispersion, predictions, summary
 
 // `information` gives the coefficients' variances for a dispersion of 1, and `pearson` is the sum
 // of the squared Pearson residuals.

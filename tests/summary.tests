@@ -1,0 +1,27 @@
+import glm { Predictor }
+
+import ./samples { Sample, clotting, doctors, exams }
+
+test "a summary has the ratios, the deviance test and the warning" {
+  expect doctors().fit().summary().lines() == [
+    "        rate ratio  95% low  95% high  p-value",
+    "smokes      1.5014   1.2169    1.8524   0.0002",
+    "age         1.0872   1.0810    1.0934  <0.0001",
+    "Deviance 69.18 on 7 degrees of freedom, down from 935.07 (p-value <0.0001)",
+    "Warning: the counts vary 8.82 times as much as a Poisson model allows, so its intervals are too narrow and its p-values too small",
+  ]
+}
+
+test "a summary names the family's ratio and the level" {
+  expect exams().fit().summary(level: 0.999).contains("odds ratio  99.9% low")
+  expect clotting().fit().summary().contains("mean ratio")
+  expect not clotting().fit().summary().contains("Warning")
+}
+
+test "a ratio far from 1 keeps its digits" {
+  (unit, expected) = each((0.1, "3.424e6"), (-0.1, "2.920e-7"))
+  values = exams().predictors[0].values.map(hours => hours * unit)
+  expect Sample { ..exams(), predictors: [Predictor { name: "x", values }] }.fit()
+    .summary()
+    .contains(expected)
+}
