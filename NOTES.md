@@ -11,3 +11,15 @@
 4. A fit that's called converged has the coefficients that fit best. Data that drives a coefficient to infinity never gets one.
 5. The unit that I measure exposure in changes the baseline, and no other ratio or prediction.
 6. I'm warned when my counts vary more than the model allows, and seldom when they don't.
+
+## Other rules
+- Impossible outcomes are reported before any other fault, and a predictor that separates by itself before too few rows or a redundant predictor.
+- Ties at the boundary still count as separation, since a coefficient still runs to infinity. For counts, that means that every count above 0 is at a predictor's lowest value, or every one at its highest.
+- One predictor's separation is judged exactly. For a combination, an overlap of less than about 1 part in 10^10 may count as a tie. The names given are a set from which none can be left out, and there may be other such sets.
+- A predictor is redundant if it's within 1 part in 10^8 of a combination of the intercept and those before it. It's refused, and never dropped silently.
+- A row with an exposure of 0 is refused, even if its count is 0. A missing value (NaN) is refused, and never skipped.
+- A fit needs a row for each coefficient, and a gamma fit one more.
+- There's no tolerance to set. A fit has converged when the next step's gain is below the deviance's rounding error, and that step would barely move any row's prediction.
+- Data that's very nearly separated, or that mixes counts of 10^12 with counts of a few, may fail with `NotConverged` though a best fit exists.
+- The warning about counts is given when the dispersion is above 1 and Farrington's form of Pearson's test has a p-value below 0.05. It doesn't widen the intervals.
+- `predict` matches predictors by name, and ignores any that the model doesn't have.
