@@ -49,8 +49,6 @@ pub fn check_predictors(predictors: [Predictor], row_count: Size) {
   claim succeeds == are_well_formed(predictors, row_count)
 
   for at, predictor in predictors {
-    invariant are_well_formed(predictors[..at], row_count)
-
     Predictor { name, values } = predictor
     if predictors[..at].any(earlier => earlier.name == name) { fail InputError.repeated_name(name) }
     if values.size != row_count {
