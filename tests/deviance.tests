@@ -17,6 +17,14 @@ test "tests of one predictor match the reference" {
   expect matches(clotting().fit().test_without(["plasma"]), 4.59496743475, 1, 9.64254449947e-5)
 }
 
+test "the smaller model keeps the exposures" {
+  (logistic, gamma) = (exams().uneven().fit(), clotting().uneven().fit())
+  expect matches(logistic.test_against_null(), 11.2236547025, 1, 0.00080761295578)
+  expect matches(logistic.test_without(["hours"]), 11.2236547025, 1, 0.00080761295578)
+  expect matches(gamma.test_against_null(), 6.92782454384, 2, 0.0207449242542)
+  expect matches(gamma.test_without(["plasma"]), 4.23782393458, 1, 0.0249197339353)
+}
+
 test "names count once, in any order, and have to be the model's" {
   model = doctors().fit()
   expect matches(model.test_without(["age", "smokes", "age"]), 865.885250486, 2, 9.44945750321e-189)

@@ -51,6 +51,28 @@ test "a gamma model estimates its dispersion, and uses Student's t" {
   expect agree(ends(model.baseline()), [44.4500398035, 96.9771543128], 1e-6)
 }
 
+test "unequal exposures count in a logistic model's intervals and dispersion" {
+  model = exams().uneven().fit()
+  expect agree([model.dispersion() else 0.0], [0.977316202125])
+  expect agree(
+    numbers(model.estimates()[0]),
+    [0.648464198763, 0.0164659427311, 1.32886269994, 16.8821426148],
+    1e-6,
+  )
+  expect agree(ends(model.baseline()), [0.000193978354638, 0.233108797636], 1e-6)
+}
+
+test "unequal exposures count in a gamma model's intervals and dispersion" {
+  model = clotting().uneven().fit()
+  expect agree([model.dispersion() else 0.0], [0.68268052103])
+  expect agree(
+    numbers(model.estimates()[1]),
+    [0.389495548692, 0.096443223867, 0.218501506879, 1.14960436473],
+    1e-6,
+  )
+  expect agree(ends(model.baseline()), [18.0842227783, 87.8944447827], 1e-6)
+}
+
 test "two counts give the textbook interval at another level, with no degrees left" {
   model = glm.fit(:poisson, [column("after", [0, 1])], [20.0, 30.0], exposures: [2.0, 1.0])
   factor = (2.5758293035489 * (1.0 / 20.0 + 1.0 / 30.0).sqrt()).exp()

@@ -24,6 +24,20 @@ test "a gamma fit matches the reference" {
   expect agree([model.deviance(), model.null_deviance()], [2.03641595271, 7.70866749719], 1e-10)
 }
 
+test "a logistic fit with unequal exposures matches the reference, and so does its null model" {
+  model = exams().uneven().fit()
+  expect agree(model.coefficients(), [-5.00200698546, 1.55528993843])
+
+  // Only here is there no formula for the best intercept, so the null model has to be fitted too.
+  expect agree([model.deviance(), model.null_deviance()], [18.0006412037, 29.2242959061], 1e-10)
+}
+
+test "a gamma fit with unequal exposures matches the reference" {
+  model = clotting().uneven().fit()
+  expect agree(model.coefficients(), [3.68558824592, -0.0142523208238, -0.690772257742])
+  expect agree([model.deviance(), model.null_deviance()], [8.91868351266, 15.8465080565], 1e-10)
+}
+
 test "with no predictors, the intercept is the overall rate" {
   model = glm.fit(:poisson, [], [3.0, 9.0], exposures: [10.0, 14.0])
   expect agree(model.coefficients(), [(0.5).ln()], 1e-14)

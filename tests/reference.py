@@ -16,6 +16,9 @@ SAMPLES = {
     "clotting": ("gamma", [[5, 10, 15, 20, 30, 40, 60, 80, 100] * 2, [0] * 9 + [1] * 9],
                  [118, 58, 42, 35, 27, 25, 21, 19, 18, 69, 35, 26, 21, 18, 16, 13, 12, 12], None),
 }
+for name in "exams", "clotting":
+    family, columns, ys, _ = SAMPLES[name]
+    SAMPLES[f"{name}, uneven"] = (family, columns, ys, [1 + row % 4 for row in range(len(ys))])
 
 
 def deviance(family, y, mean):
@@ -39,7 +42,8 @@ def fit(family, columns, ys, exposures):
         working = linear - offsets + matrix([(y - m) / s for y, m, s in zip(ys, means, slopes)])
         covariance = (weighted * x) ** -1
         coefficients = covariance * weighted * working
-        linear = x * coefficients + offsets
+        previous, linear = linear, x * coefficients + offsets
+    assert max(abs(v) for v in linear - previous) < 1e-30, "the reference itself didn't converge"
     dispersion = sum((y - m) ** 2 / v for y, m, v in zip(ys, means, variances)) / (n - x.cols)
     scale = dispersion if family == "gamma" else 1
     errors = [sqrt(scale * covariance[j, j]) for j in range(x.cols)]

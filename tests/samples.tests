@@ -11,6 +11,11 @@ pub data Sample {
 
 pub fn Sample.fit(self) -> Model { glm.fit(@family, @predictors, @outcomes, @exposures) }
 
+// The same rows with exposures of 1, 2, 3, 4, 1 and so on, which no intercept can make up for.
+pub fn Sample.uneven(self) -> Sample {
+  Sample { ..self, exposures: List.filled_by(@outcomes.size, at => F64(1 + at % 4)) }
+}
+
 pub fn floats(values: [Int]) -> List<F64> { values.map(value => F64(value)) }
 
 pub fn column(name: Str, values: [Int]) -> Predictor { Predictor { name, values: floats(values) } }
