@@ -73,11 +73,26 @@ test "unequal exposures count in a gamma model's intervals and dispersion" {
   expect agree(ends(model.baseline()), [18.0842227783, 87.8944447827], 1e-6)
 }
 
+test "the baseline and the ratios match the reference at a level below the default" {
+  (sample, baseline, first_ratio) = each(
+    (exams().uneven(), [0.000661862408233, 0.0683194278064], [2.06318236739, 10.8735175186]),
+    (doctors(), [1.85582003635e-5, 3.17676791272e-5], [1.30864575883, 1.72244954067]),
+    (clotting().uneven(), [24.2486652642, 65.550111856], [0.977674910299, 0.994090952617]),
+  )
+  model = sample.fit()
+  expect agree(ends(model.baseline(level: 0.8)), baseline, 1e-6)
+  expect agree(ends(model.estimates(level: 0.8)[0].ratio), first_ratio, 1e-6)
+}
+
 test "two counts give the textbook interval at another level, with no degrees left" {
   model = glm.fit(:poisson, [column("after", [0, 1])], [20.0, 30.0], exposures: [2.0, 1.0])
   factor = (2.5758293035489 * (1.0 / 20.0 + 1.0 / 30.0).sqrt()).exp()
   expect agree(ends(model.estimates(level: 0.99)[0].ratio), [3.0 / factor, 3.0 * factor])
   expect model.dispersion() is none
+
+  baseline = model.baseline(level: 0.99)
+  spread = (2.5758293035489 / (20.0).sqrt()).exp()
+  expect agree([baseline.value] + ends(baseline), [10.0, 10.0 / spread, 10.0 * spread])
 }
 
 test "a gamma model that fits exactly has intervals of no width, and no NaN" {

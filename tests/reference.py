@@ -20,6 +20,13 @@ for name in "exams", "clotting":
     family, columns, ys, _ = SAMPLES[name]
     SAMPLES[f"{name}, uneven"] = (family, columns, ys, [1 + row % 4 for row in range(len(ys))])
 
+# New rows to predict, each with its predictors and then its exposure.
+NEW_ROWS = {
+    "exams, uneven": [[1, 1], [3, 2], [6, .5]],
+    "doctors": [[0, 45, 1000], [1, 62, 250], [1, 90, 10]],
+    "clotting, uneven": [[8, 0, 1], [50, 1, 3], [120, 1, .5]],
+}
+
 
 def deviance(family, y, mean):
     if family == "logistic":
@@ -29,7 +36,7 @@ def deviance(family, y, mean):
     return 2 * ((y - mean) / mean - log(y / mean))
 
 
-def fit(family, columns, ys, exposures):
+def fit(family, columns, ys, exposures, level="0.95", new_rows=()):
     n = len(ys)
     x = matrix([[1] + [column[i] for column in columns] for i in range(n)])
     offsets = matrix([log(e) for e in exposures or [1] * n])
@@ -54,7 +61,15 @@ def fit(family, columns, ys, exposures):
             return betainc(degrees / 2, 0.5, 0, degrees / (degrees + z * z), regularized=True)
         return erfc(abs(z) / sqrt(2))
 
-    critical = findroot(lambda z: tail(z) - mpf("0.05"), 2)
+    critical = findroot(lambda z: tail(z) - (1 - mpf(level)), 2)
+
+    def predict(*values, exposure):
+        row = matrix([1, *values])
+        center = (row.T * coefficients)[0] + log(exposure)
+        margin = critical * sqrt(scale * (row.T * covariance * row)[0])
+        ends = center, center - margin, center + margin
+        return [1 / (1 + exp(-v)) if family == "logistic" else exp(v) for v in ends]
+
     return {
         "coefficients": list(coefficients),
         "deviance": [sum(deviance(family, y, m) for y, m in zip(ys, means))],
@@ -63,6 +78,7 @@ def fit(family, columns, ys, exposures):
         "p-values": [tail(b / e) for b, e in zip(coefficients, errors)],
         "low ratios": [exp(b - critical * e) for b, e in zip(coefficients, errors)],
         "high ratios": [exp(b + critical * e) for b, e in zip(coefficients, errors)],
+        **{f"prediction for {row}": predict(*row[:-1], exposure=row[-1]) for row in new_rows},
     }
 
 
@@ -87,3 +103,7 @@ for name, (family, columns, ys, exposures) in SAMPLES.items():
     show("null deviance", fit(family, [], ys, exposures)["deviance"])
     show("against null", deviance_test(family, columns, [], ys, exposures))
     show("without the first", deviance_test(family, columns, columns[1:], ys, exposures))
+    if name in NEW_ROWS:
+        for key, values in fit(family, columns, ys, exposures, "0.8", NEW_ROWS[name]).items():
+            if "ratios" in key or "prediction" in key:
+                show(f"{key}, at 80%", values)

@@ -12,6 +12,15 @@ test "a summary has the ratios, the deviance test and the warning" {
   ]
 }
 
+test "a summary's intervals are at the level in its heading" {
+  expect clotting().uneven().fit().summary(level: 0.8).lines() == [
+    "        mean ratio  80% low  80% high  p-value",
+    "plasma      0.9858   0.9777    0.9941   0.0366",
+    "lot         0.5012   0.2973    0.8448   0.0964",
+    "Deviance 8.92 on 15 degrees of freedom, down from 15.85 (p-value 0.0207)",
+  ]
+}
+
 test "a summary names the family's ratio and the level" {
   expect exams().fit().summary(level: 0.999).contains("odds ratio  99.9% low")
   expect clotting().fit().summary().contains("mean ratio")
