@@ -20,6 +20,14 @@ const warning_level = 0.05
 // have none: a yes or a no has no room to vary more, and a gamma model estimates its own
 // dispersion.
 pub fn Model.overdispersion(self) -> Overdispersion? {
+  // Nobody is told that counts vary too much when they vary less than the model allows.
+  claim if result is some(warning) {
+    @family() == :poisson
+      and identical(@dispersion(), some(warning.dispersion))
+      and warning.dispersion > 1.0
+      and warning.p_value < 0.05
+  }
+
   if @family() != :poisson { return none }
   dispersion = try @dispersion()
   p_value = Reference.known_dispersion.tail(@farrington_statistic(), @residual_degrees())

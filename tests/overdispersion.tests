@@ -2,7 +2,7 @@ import random
 
 import glm { Model, Predictor }
 
-import ./samples { agree, clotting, doctors, exams, floats }
+import ./samples { agree, clotting, doctors, exams, faults, floats }
 
 test "counts that vary too much get a warning that says by how much" {
   warning = doctors().fit().overdispersion() else panic("expected a warning")
@@ -15,6 +15,40 @@ test "the warning starts where the chance falls below 5%" {
   expect glm.fit(:poisson, [], floats([2, 8])).overdispersion() is none
   expect glm.fit(:poisson, [], floats([4, 12])).overdispersion() is some(warning)
     and agree([warning.dispersion, warning.p_value], [4.0, 0.0455002638964])
+}
+
+test "the warning's p-value matches the reference, for counts of 0, 1 and more" {
+  (sample, expected) = each(
+    (faults(), [7.40864490986, 4.49593989861e-7]),
+    (doctors(), [8.81532096303, 4.99554927039e-11]),
+  )
+  expect sample.fit().overdispersion() is some(warning)
+    and agree([warning.dispersion, warning.p_value], expected, 1e-6)
+}
+
+test "a row whose expected count rounds to 0 doesn't silence the warning" {
+  var sample = faults()
+  sample.predictors[0].values.push(-1e6)
+  sample.outcomes.push(0.0)
+  sample.exposures = (faults().exposures else panic("faults has exposures")) + [1.0]
+
+  // The row adds a degree of freedom, and nothing to Pearson's statistic.
+  expect sample.fit().overdispersion() is some(warning)
+    and agree([warning.dispersion], [7.40864490986 * 6.0 / 7.0], 1e-6)
+}
+
+test "the warning starts where the dispersion passes 1" {
+  // Two counts that are far apart make Pearson's statistic 20. Each brief row adds a degree of
+  // freedom, but next to nothing to that. Farrington's p-value stays below 0.01.
+  (brief_rows, expected) = each((18, some(20.0 / 19.0)), (20, none))
+  counts = [0.0, 20.0] + List.filled(brief_rows, 0.0)
+  hours = [1.0, 1.0] + List.filled(brief_rows, 1e-12)
+  found = glm.fit(:poisson, [], counts, hours).overdispersion()
+  if expected is some(dispersion) {
+    expect found is some(warning) and agree([warning.dispersion], [dispersion])
+  } else {
+    expect found is none
+  }
 }
 
 test "steady counts, other families and models with no degrees left get no warning" {

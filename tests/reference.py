@@ -15,6 +15,7 @@ SAMPLES = {
                 [52407, 43248, 28612, 12663, 5317, 18790, 10673, 5710, 2585, 1462]),
     "clotting": ("gamma", [[5, 10, 15, 20, 30, 40, 60, 80, 100] * 2, [0] * 9 + [1] * 9],
                  [118, 58, 42, 35, 27, 25, 21, 19, 18, 69, 35, 26, 21, 18, 16, 13, 12, 12], None),
+    "faults": ("poisson", [[1, 2, 3, 4, 5, 6, 7, 8]], [0, 1, 5, 0, 1, 1, 9, 2], [2, 3, 1, 4, 2, 1, 3, 5]),
 }
 for name in "exams", "clotting":
     family, columns, ys, _ = SAMPLES[name]
@@ -63,6 +64,10 @@ def fit(family, columns, ys, exposures, level="0.95", new_rows=()):
 
     critical = findroot(lambda z: tail(z) - (1 - mpf(level)), 2)
 
+    def farrington():
+        statistic = sum((y - m) ** 2 / m - (y - m) / m for y, m in zip(ys, means))
+        return [gammainc(mpf(n - x.cols) / 2, statistic / 2, regularized=True)]
+
     def predict(*values, exposure):
         row = matrix([1, *values])
         center = (row.T * coefficients)[0] + log(exposure)
@@ -74,6 +79,7 @@ def fit(family, columns, ys, exposures, level="0.95", new_rows=()):
         "coefficients": list(coefficients),
         "deviance": [sum(deviance(family, y, m) for y, m in zip(ys, means))],
         "dispersion": [dispersion],
+        **({"overdispersion's p-value": farrington()} if family == "poisson" else {}),
         "standard errors": errors,
         "p-values": [tail(b / e) for b, e in zip(coefficients, errors)],
         "low ratios": [exp(b - critical * e) for b, e in zip(coefficients, errors)],

@@ -53,6 +53,16 @@ pub fn doctors() -> Sample {
   }
 }
 
+// Made-up counts of 0, 1 and more, by a machine's age, with its months in use as the exposure.
+pub fn faults() -> Sample {
+  Sample {
+    family: :poisson,
+    predictors: [column("age", [1, 2, 3, 4, 5, 6, 7, 8])],
+    outcomes: floats([0, 1, 5, 0, 1, 1, 9, 2]),
+    exposures: floats([2, 3, 1, 4, 2, 1, 3, 5]),
+  }
+}
+
 // Seconds for blood to clot, by percent of plasma and lot of agent (McCullagh and Nelder, 1989).
 pub fn clotting() -> Sample {
   Sample {
