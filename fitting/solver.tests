@@ -74,3 +74,25 @@ test "the solver doesn't converge once rounding has hidden the separated rows" (
   outcomes = [1.0] + List.filled(xs.size - 1, 0.0)
   expect solve(line(family, xs, outcomes), 200) fails NotConverged { .. }
 }
+
+test "the solver doesn't converge once rounding has made its triangle singular" {
+  // The counts of 0 are all on one side of the line through the other two rows. Their weights
+  // vanish from the triangle while each step, and its worst rounding error, still looks short.
+  problem = Problem {
+    family: :poisson,
+    columns: [[1.0, 1.0, 1.0, 1.0], [0.0, -1e16 - 5.0, -1.0, 2.0], [0.0, 1.0, -2.0, -1.0]],
+    outcomes: [3.0, 1.0, 0.0, 0.0],
+    offsets: [0.0006, 0.4, 0.09, 0.05].map(exposure => exposure.ln()),
+  }
+
+  expect solve(problem, 100) fails NotConverged { reason: :precision, .. }
+}
+
+test "a step isn't trusted if its triangle is singular to rounding, even with no gradient" {
+  columns: List<Column> = [[1.0, 1.0, 1.0], [1.0, 1.0, 2.0]]
+  (scores, linear) = ([0.0; 3], [0.0; 3])
+
+  // Only the last row tells the two columns apart.
+  expect is_trustworthy(columns, scores, linear, Triangle(columns, [1.0, 1.0, 1e-24]))
+  expect not is_trustworthy(columns, scores, linear, Triangle(columns, [1.0, 1.0, 1e-28]))
+}

@@ -82,6 +82,25 @@ test "a predictor that adds nothing is named" {
   expect glm.fit(:poisson, [day, extra], floats([1, 3, 2, 5])) fails :redundant_predictor("extra")
 }
 
+// Two predictors that differ in one row, by about half of `gap` as a share of their spread.
+fn near_twins(gap: F64) -> List<Predictor> {
+  [column("a", [0, 0, 1, 1, 2, 2]), Predictor { name: "b", values: [0.0, gap, 1.0, 1.0, 2.0, 2.0] }]
+}
+
+test "a predictor is redundant within 1 part in 10^8, and is fitted properly beyond that" {
+  counts = floats([2, 6, 3, 5, 7, 9])
+  expect glm.fit(:poisson, near_twins(1e-8), counts) fails :redundant_predictor("b")
+
+  // Whatever the gap, b less a picks out the second row, and the others fit a ratio of 2 exactly.
+  gap = each(1e-3, 1e-5, 4e-8)
+  found = glm.fit(:poisson, near_twins(gap), counts).coefficients()
+  expect agree(
+    [found[0], found[1] + found[2], found[2] * gap],
+    [(2.0).ln(), (2.0).ln(), (3.0).ln()],
+    1e-6,
+  )
+}
+
 test "a fit that's cut short fails, with its deviances so far" {
   Sample { family, predictors, outcomes, .. } = exams()
   expect glm.fit(family, predictors, outcomes, max_steps: 2) fails glm.NotConverged {
