@@ -16,6 +16,7 @@
 - Impossible outcomes are reported before any other fault, and a predictor that separates by itself before too few rows or a redundant predictor.
 - Ties at the boundary still count as separation, since a coefficient still runs to infinity. For counts, that means that every count above 0 is at a predictor's lowest value, or every one at its highest.
 - One predictor's separation is judged exactly. For a combination, an overlap of less than about 1 part in 10^10 may count as a tie. The names given are a set from which none can be left out, and there may be other such sets.
+- Beside a far outlier, a combination that separates can be missed. The fit then fails with `NotConverged`, or names a predictor more than it needs. That happens to about 1 such data set in 500 with an outlier of 10^6 to 10^10 times the usual value, and to many beyond that.
 - A predictor is redundant if it's within 1 part in 10^8 of a combination of the intercept and those before it. It's refused, and never dropped silently.
 - A row with an exposure of 0 is refused, even if its count is 0. A missing value (NaN) is refused, and never skipped.
 - A fit needs a row for each coefficient, and a gamma fit one more.

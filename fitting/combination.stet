@@ -74,12 +74,16 @@ fn pull(family: Family, outcome: F64) -> F64 {
 // whether the data is separated, and together they keep an outlier from making the other rows look
 // alike.
 fn balanced(columns: [Column]) -> List<Column> {
-  var scaled = columns.map(column => {
+  with_level_rows(columns.map(column => {
     typical = median(column.filter(value => value != 0.0).map(value => value.abs()))
     column.map(value => value / max(typical, F64.smallest_normal()))
-  })
+  }))
+}
 
-  var largest = copy scaled[0]
+// Divides each row by its largest value.
+fn with_level_rows(take columns: List<Column>) -> List<Column> {
+  var scaled = columns
+  var largest = List.filled(scaled[0].size, F64.smallest_normal())
   for column in scaled {
     for at, value in column { largest[at] = max(largest[at], value.abs()) }
   }
@@ -92,6 +96,20 @@ fn balanced(columns: [Column]) -> List<Column> {
 }
 
 fn separating_direction(columns: [Column], pulls: [F64]) -> List<F64>? {
+  rough = try search(columns, pulls)
+  if is_separating(columns, pulls, rough) { return rough }
+
+  // Beside an outlier, some parts of a direction are tiny, and the search finds few of their
+  // digits. So search again, in units in which every part has a size of about 1.
+  units = rough.map(each => each.abs())
+  rescaled = List.filled_by(columns.size, at => columns[at].map(value => value * units[at]))
+  found = try search(with_level_rows(rescaled), pulls)
+  sharp = List.filled_by(columns.size, at => found[at] * units[at])
+  if is_separating(columns, pulls, sharp) { sharp } else { none }
+}
+
+// Returns a direction in which no row loses by more than rounding error, if one is left.
+fn search(columns: [Column], pulls: [F64]) -> List<F64>? {
   var cone = Cone(columns.map(column => math.dot(column, pulls)))
   for _ in 0..walls_per_column * columns.size {
     direction = try cone.direction()
@@ -99,8 +117,7 @@ fn separating_direction(columns: [Column], pulls: [F64]) -> List<F64>? {
     worst =
       try List.filled_by(pulls.size, at => gain(pulls[at], moves[at])).find_min_by(each => each)
     if gain(pulls[worst], moves[worst]) >= -search_tolerance {
-      cleaned = direction.map(each => if each.abs() <= search_tolerance { 0.0 } else { each })
-      return if is_separating(columns, pulls, cleaned) { cleaned } else { none }
+      return direction.map(each => if each.abs() <= search_tolerance { 0.0 } else { each })
     }
 
     cone.add_wall(columns.map(column => -moves[worst].sign() * column[worst]))

@@ -80,6 +80,15 @@ test "far outliers aren't mistaken for separation" {
   expect glm.fit(:logistic, [x, z], floats([0, 0, 0, 0, 0, 0, 0, 1, 0, 1, 0])) succeeds
 }
 
+test "a far outlier doesn't hide a combination that separates" {
+  // The counts of 0 are all on one side of the line through the other two rows.
+  x = Predictor { name: "x", values: [6800.0, -1.9, 0.078, -4.3, 0.45] }
+  z = column("z", [0, 2, 0, 2, each(-10_000_000, -999_999_999)])
+  expect glm.fit(:poisson, [x, z], floats([0, 0, 0, 3, 1])) fails :separated_by_combination([
+    "x", "z",
+  ])
+}
+
 fn cross(a: [Int; 3], b: [Int; 3]) -> [Int; 3] {
   [a[1] * b[2] - a[2] * b[1], a[2] * b[0] - a[0] * b[2], a[0] * b[1] - a[1] * b[0]]
 }
