@@ -9,7 +9,7 @@ import ./fitting/family as families
 import ./fitting/input { are_valid_exposures, are_well_formed, is_possible, lists_impossible }
 import ./fitting/model
 import ./fitting/separation { is_yes_and_no, lists_splitters, splits }
-import ./fitting/solver { Problem }
+import ./fitting/solver { Problem, never_rises }
 
 pub type Family = families.Family
 pub type Predictor = input.Predictor
@@ -53,6 +53,9 @@ pub fn fit(
     (fails Separation.separated_by(_)) == is_split
       and if fails Separation.separated_by(names) { lists_splitters(names, predictors, outcomes) }
   }
+
+  // A fit that's cut short hadn't made things worse either.
+  claim if fails NotConverged { deviances, .. } { deviances.size > 0 and never_rises(deviances) }
 
   input.check_outcomes(family, outcomes)
   input.check_predictors(predictors, outcomes.size)

@@ -15,6 +15,8 @@ pub fn Model.test_against_null(self) -> DevianceTest {
 // them.
 pub fn Model.test_without(self, names: [Str], max_steps: Size = default_max_steps) -> DevianceTest
     fails InputError | NotConverged {
+  claim if fails NotConverged { deviances, .. } { deviances.size > 0 and never_rises(deviances) }
+
   var is_dropped = List.filled(@scalings.size, false)
   for name in names {
     at = @position(name) else fail InputError.unknown_predictor(name)

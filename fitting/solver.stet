@@ -41,6 +41,13 @@ pub spec fn Descent.is_measured_on(self, problem: Problem) -> Bool {
 
 // Moves by this fraction of `change`, unless the deviance would rise. Returns whether it moved.
 fn Descent.try_step(edit self, problem: Problem, change: [F64], fraction: F64) -> Bool {
+  // Every step that's taken is recorded, and one that's refused leaves no trace.
+  claim if result {
+    @is_measured_on(problem) and identical(@deviances, old @deviances + [@deviance()])
+  } else {
+    identical(self, old self)
+  }
+
   var trial = copy @coefficients
   add_multiple(edit trial, fraction, change)
   deviance = problem.deviance(trial)
@@ -85,6 +92,7 @@ pub const default_max_steps = 100
 // Finds the coefficients with the least deviance, starting from the best model with no predictors.
 pub fn solve(problem: Problem, max_steps: Size) -> Descent {
   claim if succeeds { result.is_measured_on(problem) }
+  claim if fails NotConverged { deviances, .. } { deviances.size > 0 and never_rises(deviances) }
 
   Problem { family, columns, outcomes, offsets } = problem
   intercept = likelihood.starting_intercept(family, outcomes, offsets)
@@ -94,6 +102,7 @@ pub fn solve(problem: Problem, max_steps: Size) -> Descent {
 
 fn descend(problem: Problem, start: [F64], max_steps: Size) -> Descent {
   claim if succeeds { result.is_measured_on(problem) }
+  claim if fails NotConverged { deviances, .. } { deviances.size > 0 and never_rises(deviances) }
 
   var descent = Descent { coefficients: start, deviances: [problem.deviance(start)] }
   for _ in 0..max_steps {
