@@ -54,6 +54,11 @@ pub fn fit(
       and if fails Separation.separated_by(names) { lists_splitters(names, predictors, outcomes) }
   }
 
+  // A model's deviance is that of its own coefficients, on the very rows that it was given.
+  claim if succeeds {
+    result.is_measured_on(family, predictors, outcomes, exposures)
+  }
+
   // A fit that's cut short hadn't made things worse either.
   claim if fails NotConverged { deviances, .. } { deviances.size > 0 and never_rises(deviances) }
 

@@ -13,6 +13,8 @@ pub data Scaling { name: Text, exponent: Int, center: F64 }
 // Scaling by a power of two is exact. The center is a median, which an outlier can't drag away from
 // the other rows.
 pub fn Scaling.new(predictor: Predictor) -> Scaling {
+  claim result.name == predictor.name
+
   var largest = 0.0
   for value in predictor.values { largest = max(largest, value.abs()) }
   (_, exponent) = largest.frexp()
@@ -39,12 +41,37 @@ pub fn median(values: [F64]) -> F64 {
 // would have a coefficient that's mostly rounding error.
 const redundancy_tolerance = 1e-8
 
+// Whether the columns are ones, and then each predictor's values by the scaling that has its name.
+pub spec fn are_columns_of(
+  columns: [Column],
+  predictors: [Predictor],
+  scalings: [Scaling],
+  row_count: Int,
+) -> Bool {
+  columns.size == predictors.size + 1
+    and scalings.size == predictors.size
+    and columns[0].size == row_count
+    and (every value in columns[0] { value == 1.0 })
+    and every at, predictor in predictors {
+      scalings[at].name == predictor.name
+        and columns[at + 1].size == predictor.values.size
+        and every row, value in predictor.values {
+          identical(columns[at + 1][row], scalings[at].apply(value))
+        }
+    }
+}
+
 // Returns a column of ones for the intercept, and then a column for each predictor.
 pub fn independent_columns(
   predictors: [Predictor],
   scalings: [Scaling],
   row_count: Size,
 ) -> List<Column> {
+  proved require scalings.size == predictors.size
+  proved require every at, predictor in predictors { scalings[at].name == predictor.name }
+
+  claim if succeeds { are_columns_of(result, predictors, scalings, row_count) }
+
   ones = List.filled(row_count, 1.0)
   var columns: List<Column> = [ones]
   for at, scaling in scalings { columns.push(scaling.column(predictors[at])) }

@@ -75,9 +75,18 @@ pub spec fn are_valid_exposures(exposures: [F64]?, row_count: Int) -> Bool {
   given.size == row_count and every exposure in given { 0.0 < exposure < F64.infinity() }
 }
 
+pub spec fn are_offsets_of(offsets: [F64], exposures: [F64]?, row_count: Int) -> Bool {
+  offsets.size == row_count and match exposures {
+    some(given) => given.size == row_count
+      and every row, exposure in given { identical(offsets[row], exposure.ln()) }
+    none => every offset in offsets { offset == 0.0 }
+  }
+}
+
 // Returns the logarithm of each row's exposure, which is 0 if there are no exposures.
 pub fn checked_offsets(exposures: [F64]?, row_count: Size) -> List<F64> {
   claim succeeds == are_valid_exposures(exposures, row_count)
+  claim if succeeds { are_offsets_of(result, exposures, row_count) }
 
   given = exposures else return List.filled(row_count, 0.0)
   if given.size != row_count {

@@ -3,11 +3,11 @@
 import math
 import unicode
 
-import ./design { Scaling }
+import ./design { Scaling, are_columns_of }
 import ./distributions { Reference }
 import ./errors { InputError }
 import ./family { Family }
-import ./input { Predictor }
+import ./input { Predictor, are_offsets_of }
 import ./least_squares { Column, Triangle, axis, combine }
 import ./likelihood
 import ./solver { Descent, NotConverged, Problem, default_max_steps, never_rises }
@@ -23,12 +23,30 @@ pub type Model {
   information: Triangle,
   pearson: F64,
 }
+  claim @descent.is_measured_on(@problem)
+
+// Whether the model holds these rows, and its deviance is that of its own coefficients on them.
+pub spec fn Model.is_measured_on(
+  self,
+  family: Family,
+  predictors: [Predictor],
+  outcomes: [F64],
+  exposures: [F64]?,
+) -> Bool {
+  @problem.family == family
+    and identical(@problem.outcomes, outcomes)
+    and are_offsets_of(@problem.offsets, exposures, outcomes.size)
+    and are_columns_of(@problem.columns, predictors, @scalings, outcomes.size)
+    and identical(@deviance(), @problem.deviance(@descent.coefficients))
+}
 
 pub fn assemble(
   take scalings: List<Scaling>,
   take problem: Problem,
   take descent: Descent,
 ) -> Model {
+  proved require descent.is_measured_on(problem)
+
   family = problem.family
   linears = problem.linear_predictors(descent.coefficients)
   information =
