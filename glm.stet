@@ -6,9 +6,11 @@ import ./fitting/combination
 import ./fitting/design { Scaling }
 import ./fitting/errors
 import ./fitting/family as families
-import ./fitting/input { are_valid_exposures, are_well_formed, is_possible, lists_impossible }
+import ./fitting/input {
+  are_valid_exposures, are_valid_outcomes, are_well_formed, is_possible, lists_impossible,
+}
 import ./fitting/model
-import ./fitting/separation { is_yes_and_no, lists_splitters, splits }
+import ./fitting/separation { is_one_sided, lists_splitters, splits }
 import ./fitting/solver { Problem, never_rises }
 
 pub type Family = families.Family
@@ -43,15 +45,19 @@ pub fn fit(
     lists_impossible(rows, family, outcomes)
   }
 
-  // A predictor that separates yes from no never gets a Model, and is named unless the data is bad.
-  spec is_binary = family == :logistic and is_yes_and_no(outcomes)
-  spec is_split = any predictor in predictors { splits(predictor.values, outcomes) }
-  claim if is_binary and is_split { fails }
-  claim if is_binary
-      and are_well_formed(predictors, outcomes.size)
-      and are_valid_exposures(exposures, outcomes.size) {
-    (fails Separation.separated_by(_)) == is_split
-      and if fails Separation.separated_by(names) { lists_splitters(names, predictors, outcomes) }
+  // Outcomes that are all on one side, or that one predictor separates, never get a Model.
+  spec is_same = is_one_sided(family, outcomes)
+  spec is_split = any predictor in predictors { splits(family, predictor.values, outcomes) }
+  claim if is_same or is_split { fails }
+
+  // The cause is named unless the data is bad, and is never given for any other data.
+  spec is_valid = are_valid_outcomes(family, outcomes)
+    and are_well_formed(predictors, outcomes.size)
+    and are_valid_exposures(exposures, outcomes.size)
+  claim (fails Separation.same_outcomes) == (is_valid and is_same)
+  claim (fails Separation.separated_by(_)) == (is_valid and is_split and not is_same)
+  claim if fails Separation.separated_by(names) {
+    lists_splitters(names, family, predictors, outcomes)
   }
 
   // A model's deviance is that of its own coefficients, on the very rows that it was given.

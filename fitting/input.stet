@@ -24,9 +24,12 @@ pub spec fn lists_impossible(rows: [Int], family: Family, outcomes: [F64]) -> Bo
     and (every at in 1..rows.size { rows[at - 1] < rows[at] })
 }
 
+pub spec fn are_valid_outcomes(family: Family, outcomes: [F64]) -> Bool {
+  outcomes.size > 0 and every outcome in outcomes { is_possible(family, outcome) }
+}
+
 pub fn check_outcomes(family: Family, outcomes: [F64]) {
-  claim succeeds
-    == (outcomes.size > 0 and every outcome in outcomes { is_possible(family, outcome) })
+  claim succeeds == are_valid_outcomes(family, outcomes)
   claim if fails InputError.impossible_outcomes(_, rows) {
     lists_impossible(rows, family, outcomes)
   }

@@ -6,7 +6,7 @@
 // move forever.
 
 import ./family { Family }
-import ./input { Predictor, are_well_formed, is_possible }
+import ./input { Predictor, are_valid_outcomes, are_well_formed }
 
 pub type Separation =
   // Every outcome is yes, or every one is no or 0, so it's the intercept that has no finite value.
@@ -31,12 +31,16 @@ Separation is Shown {
 
 fn quoted(names: [Text], between: Str) -> Text { names.map(name => "'{name}'").join(between) }
 
-// What it means for a predictor to separate yes from no: it isn't constant, and no row with one
-// answer has a higher value than any row with the other.
-pub spec fn splits(values: [F64], outcomes: [F64]) -> Bool {
-  values.size == outcomes.size
-    and (any value in values { value != values[0] })
-    and (is_never_above(values, outcomes, 0.0, 1.0) or is_never_above(values, outcomes, 1.0, 0.0))
+// What it means for a predictor that isn't constant to separate the outcomes. For yes and no, no
+// row with one answer has a higher value than any row with the other. For counts, every count above
+// 0 is at its lowest value, or every one is at its highest.
+pub spec fn splits(family: Family, values: [F64], outcomes: [F64]) -> Bool {
+  values.size == outcomes.size and (any value in values { value != values[0] }) and match family {
+    :logistic =>
+      is_never_above(values, outcomes, 0.0, 1.0) or is_never_above(values, outcomes, 1.0, 0.0)
+    :poisson => has_events_at_one_end(values, outcomes)
+    :gamma => false
+  }
 }
 
 pub spec fn is_never_above(values: [F64], outcomes: [F64], lower: F64, upper: F64) -> Bool {
@@ -47,20 +51,43 @@ pub spec fn is_never_above(values: [F64], outcomes: [F64], lower: F64, upper: F6
   }
 }
 
-pub spec fn is_yes_and_no(outcomes: [F64]) -> Bool {
-  (every outcome in outcomes { is_possible(:logistic, outcome) })
-    and (any outcome in outcomes { outcome == 0.0 })
-    and (any outcome in outcomes { outcome == 1.0 })
+pub spec fn has_events_at_one_end(values: [F64], counts: [F64]) -> Bool {
+  values.size == counts.size
+    and ((every i in 0..values.size {
+      if counts[i] > 0.0 {
+        every value in values { values[i] <= value }
+      }
+    })
+      or (every i in 0..values.size {
+        if counts[i] > 0.0 {
+          every value in values { values[i] >= value }
+        }
+      }))
 }
 
-// Whether `names` has the name of every predictor that separates yes from no, and no other.
-pub spec fn lists_splitters(names: [Text], predictors: [Predictor], outcomes: [F64]) -> Bool {
+// Whether every answer is yes, every one is no, or every count is 0.
+pub spec fn is_one_sided(family: Family, outcomes: [F64]) -> Bool {
+  all_zero = every outcome in outcomes { outcome == 0.0 }
+  match family {
+    :logistic => all_zero or every outcome in outcomes { outcome == 1.0 }
+    :poisson => all_zero
+    :gamma => false
+  }
+}
+
+// Whether `names` has the name of every predictor that separates the outcomes, and no other.
+pub spec fn lists_splitters(
+  names: [Text],
+  family: Family,
+  predictors: [Predictor],
+  outcomes: [F64],
+) -> Bool {
   (every predictor in predictors {
-    if splits(predictor.values, outcomes) { names.has(predictor.name) }
+    if splits(family, predictor.values, outcomes) { names.has(predictor.name) }
   })
     and every name in names {
       any predictor in predictors {
-        predictor.name == name and splits(predictor.values, outcomes)
+        predictor.name == name and splits(family, predictor.values, outcomes)
       }
     }
 }
@@ -74,12 +101,14 @@ pub fn loses_by_rising(family: Family, outcome: F64) -> Bool {
 // Fails if the intercept, or any one predictor, separates the outcomes. This only compares numbers,
 // so rounding plays no part in it.
 pub fn check_each_predictor(family: Family, predictors: [Predictor], outcomes: [F64]) {
-  claim if family == :logistic
-      and is_yes_and_no(outcomes)
-      and are_well_formed(predictors, outcomes.size) {
-    (fails Separation.separated_by(_))
-        == (any predictor in predictors { splits(predictor.values, outcomes) })
-      and if fails Separation.separated_by(names) { lists_splitters(names, predictors, outcomes) }
+  proved require are_valid_outcomes(family, outcomes), are_well_formed(predictors, outcomes.size)
+
+  claim (fails Separation.same_outcomes) == is_one_sided(family, outcomes)
+  claim (fails Separation.separated_by(_))
+    == (not is_one_sided(family, outcomes)
+      and any predictor in predictors { splits(family, predictor.values, outcomes) })
+  claim if fails Separation.separated_by(names) {
+    lists_splitters(names, family, predictors, outcomes)
   }
 
   if not outcomes.any(outcome => loses_by_falling(outcome))
@@ -98,11 +127,11 @@ pub fn check_each_predictor(family: Family, predictors: [Predictor], outcomes: [
 // Whether some threshold has the rows that can't fall on one side, and those that can't rise on the
 // other. Rows at the threshold stay where they are, so they may be of either kind.
 fn separates(family: Family, values: [F64], outcomes: [F64]) -> Bool {
-  claim if family == :logistic
-      and is_yes_and_no(outcomes)
+  claim if are_valid_outcomes(family, outcomes)
+      and not is_one_sided(family, outcomes)
       and values.size == outcomes.size
       and (every value in values { value.is_finite() }) {
-    result == splits(values, outcomes)
+    result == splits(family, values, outcomes)
   }
 
   events = span(values, outcomes.map(outcome => loses_by_falling(outcome)))
