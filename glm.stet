@@ -60,6 +60,13 @@ pub fn fit(
     lists_splitters(names, family, predictors, outcomes)
   }
 
+  // Bad data never gets a Model, and good data is only called bad if a predictor is redundant.
+  spec has_enough_rows = outcomes.size > predictors.size + if family == :gamma { 1 } else { 0 }
+  claim if not (is_valid and has_enough_rows) { fails }
+  claim if is_valid and has_enough_rows and fails InputError(error) {
+    error is :redundant_predictor(_)
+  }
+
   // A model's deviance is that of its own coefficients, on the very rows that it was given.
   claim if succeeds {
     result.is_measured_on(family, predictors, outcomes, exposures)

@@ -7,7 +7,7 @@ import ./design { Scaling, are_columns_of }
 import ./distributions { Reference }
 import ./errors { InputError }
 import ./family { Family }
-import ./input { Predictor, are_offsets_of }
+import ./input { Predictor, are_offsets_of, are_valid_exposures }
 import ./least_squares { Column, Triangle, axis, combine }
 import ./likelihood
 import ./solver { Descent, NotConverged, Problem, default_max_steps, never_rises }
@@ -23,7 +23,7 @@ pub type Model {
   information: Triangle,
   pearson: F64,
 }
-  claim @descent.is_measured_on(@problem)
+  claim @descent.is_measured_on(@problem), @descent.is_sound()
 
 // Whether the model holds these rows, and its deviance is that of its own coefficients on them.
 pub spec fn Model.is_measured_on(
@@ -45,7 +45,7 @@ pub fn assemble(
   take problem: Problem,
   take descent: Descent,
 ) -> Model {
-  proved require descent.is_measured_on(problem)
+  proved require descent.is_measured_on(problem), descent.is_sound()
 
   family = problem.family
   linears = problem.linear_predictors(descent.coefficients)
@@ -79,7 +79,11 @@ fn Model.origin(self) -> List<F64> { [1.0] + @scalings.map(scaling => scaling.ap
 pub fn Model.deviance(self) -> F64 { @descent.deviance() }
 
 // The deviance of the best model that has the same exposures and no predictors.
-pub fn Model.null_deviance(self) -> F64 { @descent.deviances[0] }
+pub fn Model.null_deviance(self) -> F64 {
+  claim result.is_finite() and @deviance() <= result
+
+  @descent.deviances[0]
+}
 
 // The null deviance, which is where the fit starts, and then the deviance after each accepted step.
 pub fn Model.deviances(self) -> [F64] {

@@ -13,6 +13,19 @@ pub fn Model.predict(
   exposures: [F64]? = none,
   level: Level = 0.95,
 ) -> List<Interval> fails InputError {
+  // No prediction is made up for a predictor that's missing, and none is left out for a row.
+  claim if succeeds {
+    every scaling in @scalings {
+      any predictor in predictors {
+        predictor.name == scaling.name
+          and predictor.values.size == result.size
+          and every value in predictor.values { value.is_finite() }
+      }
+    }
+  }
+
+  claim if succeeds { are_valid_exposures(exposures, result.size) }
+
   used = predictors.filter(predictor => @position(predictor.name) is not none)
   row_count =
     used.first()?.values.size else predictors.first()?.values.size else exposures?.size else 1

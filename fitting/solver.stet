@@ -39,14 +39,21 @@ pub spec fn Descent.is_measured_on(self, problem: Problem) -> Bool {
   identical(@deviance(), problem.deviance(@coefficients))
 }
 
+// It started from a real number, and hasn't ended up worse.
+pub spec fn Descent.is_sound(self) -> Bool {
+  @deviances[0].is_finite() and @deviance() <= @deviances[0]
+}
+
+spec fn Descent.is_step_from(self, before: Descent, problem: Problem) -> Bool {
+  @is_measured_on(problem)
+    and identical(@deviances, before.deviances + [@deviance()])
+    and @deviance() <= before.deviance()
+}
+
 // Moves by this fraction of `change`, unless the deviance would rise. Returns whether it moved.
 fn Descent.try_step(edit self, problem: Problem, change: [F64], fraction: F64) -> Bool {
   // Every step that's taken is recorded, and one that's refused leaves no trace.
-  claim if result {
-    @is_measured_on(problem) and identical(@deviances, old @deviances + [@deviance()])
-  } else {
-    identical(self, old self)
-  }
+  claim if result { @is_step_from(old self, problem) } else { identical(self, old self) }
 
   var trial = copy @coefficients
   add_multiple(edit trial, fraction, change)
@@ -64,7 +71,11 @@ const most_halvings = 1074
 
 // Takes the longest of `change`, half of it, a quarter and so on that doesn't raise the deviance.
 fn Descent.step_or_shorten(edit self, problem: Problem, change: [F64]) -> Bool {
+  claim if result { @is_step_from(old self, problem) } else { identical(self, old self) }
+
   for halvings in 0..=most_halvings {
+    invariant identical(self, old self)
+
     if @try_step(problem, change, (1.0).ldexp(-halvings)) { return true }
   }
 
@@ -91,7 +102,7 @@ pub const default_max_steps = 100
 
 // Finds the coefficients with the least deviance, starting from the best model with no predictors.
 pub fn solve(problem: Problem, max_steps: Size) -> Descent {
-  claim if succeeds { result.is_measured_on(problem) }
+  claim if succeeds { result.is_measured_on(problem) and result.is_sound() }
   claim if fails NotConverged { deviances, .. } { deviances.size > 0 and never_rises(deviances) }
 
   Problem { family, columns, outcomes, offsets } = problem
@@ -101,11 +112,14 @@ pub fn solve(problem: Problem, max_steps: Size) -> Descent {
 }
 
 fn descend(problem: Problem, start: [F64], max_steps: Size) -> Descent {
-  claim if succeeds { result.is_measured_on(problem) }
+  claim if succeeds { result.is_measured_on(problem) and result.is_sound() }
   claim if fails NotConverged { deviances, .. } { deviances.size > 0 and never_rises(deviances) }
 
   var descent = Descent { coefficients: start, deviances: [problem.deviance(start)] }
   for _ in 0..max_steps {
+    invariant descent.is_measured_on(problem)
+    invariant descent.deviances.size == 1 or descent.is_sound()
+
     step = next_step(problem, descent) else fail descent.stopped(:precision)
     if step.is_last {
       // The fit has converged with or without this step, which only sharpens the last digits.
@@ -128,6 +142,8 @@ data Step { change: List<F64>, is_last: Bool }
 
 // Solves one weighted fit, which gives Newton's step. Returns none if the numbers aren't finite.
 fn next_step(problem: Problem, descent: Descent) -> Step? {
+  claim if result is not none { descent.deviance().is_finite() }
+
   Problem { family, columns, outcomes, .. } = problem
   linear = problem.linear_predictors(descent.coefficients)
   scores = List.filled_by(linear.size, at => likelihood.score(family, outcomes[at], linear[at]))
