@@ -23,4 +23,5 @@
 - There's no tolerance to set. A fit has converged when the next step's gain is below the deviance's rounding error, and that step would barely move any row's prediction.
 - Data that's very nearly separated, or that mixes counts of 10^12 with counts of a few, may fail with `NotConverged` though a best fit exists.
 - The warning about counts is given when the dispersion is above 1 and Farrington's form of Pearson's test has a p-value below 0.05. It doesn't widen the intervals.
+- A coefficient, a ratio or a prediction that's too large for a float is given as infinity.
 - `predict` matches predictors by name, and ignores any that the model doesn't have.

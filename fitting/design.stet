@@ -23,6 +23,17 @@ pub fn Scaling.new(predictor: Predictor) -> Scaling {
 
 pub fn Scaling.apply(self, value: F64) -> F64 { value.ldexp(-@exponent) - @center }
 
+// How often a value has to be halved to be about as small as those that this was made from.
+pub fn Scaling.halvings_to_range(self, value: F64) -> Int {
+  (_, exponent) = value.frexp()
+  if value == 0.0 { 0 } else { max(exponent - @exponent, 0) }
+}
+
+// What `apply` gives, halved this many times, even if `apply` itself would overflow.
+pub fn Scaling.apply_halved(self, value: F64, halvings: Int) -> F64 {
+  value.ldexp(-@exponent - halvings) - @center.ldexp(-halvings)
+}
+
 pub fn Scaling.column(self, predictor: Predictor) -> Column {
   predictor.values.map(value => @apply(value))
 }

@@ -24,12 +24,13 @@ pub fn Model.estimates(self, level: Level = 0.95) -> List<Estimate> {
     scaling = @scalings[at]
     coefficient = @descent.coefficients[at + 1]
     spread = @information.spread(axis(@scalings.size + 1, at + 1, 1.0))
-    standard_error = scaling.per_unit(spread * @assumed_dispersion().sqrt())
+    error = spread * @assumed_dispersion().sqrt()
     Estimate {
       name: scaling.name,
-      ratio: interval(scaling.per_unit(coefficient), critical * standard_error, each => each.exp()),
+      // The unit is converted last, since a tiny one can make both numbers overflow.
+      ratio: interval(coefficient, critical * error, each => scaling.per_unit(each).exp()),
       coefficient: scaling.per_unit(coefficient),
-      standard_error,
+      standard_error: scaling.per_unit(error),
       p_value: @p_value((coefficient / spread).powi(2), 1),
     }
   })

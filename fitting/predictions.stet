@@ -32,17 +32,34 @@ pub fn Model.predict(
   input.check_predictors(used, row_count)
   offsets = input.checked_offsets(exposures, row_count)
 
-  var columns: List<Column> = [List.filled(row_count, 1.0)]
+  var ordered = List<Predictor>()
   for scaling in @scalings {
     predictor = used.first_where(each => each.name == scaling.name)
       else fail InputError.missing_predictor(scaling.name)
-    columns.push(scaling.column(predictor))
+    ordered.push(predictor)
   }
 
   critical = @reference().critical_value(level)
-  linears = combine(columns, @descent.coefficients, offsets)
   List.filled_by(row_count, row => {
-    margin = critical * @standard_error(columns.map(column => column[row]))
-    interval(linears[row], margin, linear => likelihood.mean(@family(), linear))
+    @predict_row(ordered.map(predictor => predictor.values[row]), offsets[row], critical)
+  })
+}
+
+// A row that's far beyond the fitted ones would overflow, and infinity less infinity is NaN. So the
+// row is halved until it's in their range, which is exact, and its linear predictor is doubled
+// back.
+fn Model.predict_row(self, values: [F64], offset: F64, critical: F64) -> Interval {
+  var halvings = 0
+  for at, scaling in @scalings {
+    halvings = max(halvings, scaling.halvings_to_range(values[at]))
+  }
+
+  one = (1.0).ldexp(-halvings)
+  var row = List.filled(values.size + 1, one)
+  for at, scaling in @scalings { row[at + 1] = scaling.apply_halved(values[at], halvings) }
+
+  center = offset * one + math.dot(row, @descent.coefficients)
+  interval(center, critical * @standard_error(row), linear => {
+    likelihood.mean(@family(), linear.ldexp(halvings))
   })
 }
