@@ -32,16 +32,16 @@ pub fn Model.predict(
   input.check_predictors(used, row_count)
   offsets = input.checked_offsets(exposures, row_count)
 
-  var ordered = List<Predictor>()
+  var positions = List<Int>()
   for scaling in @scalings {
-    predictor = used.first_where(each => each.name == scaling.name)
+    position = used.find_where(each => each.name == scaling.name)
       else fail InputError.missing_predictor(scaling.name)
-    ordered.push(predictor)
+    positions.push(position)
   }
 
   critical = @reference().critical_value(level)
   List.filled_by(row_count, row => {
-    @predict_row(ordered.map(predictor => predictor.values[row]), offsets[row], critical)
+    @predict_row(positions.map(at => used[at].values[row]), offsets[row], critical)
   })
 }
 
