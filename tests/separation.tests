@@ -1,3 +1,4 @@
+import math
 import random
 
 import glm { Family, Predictor, Separation }
@@ -66,6 +67,13 @@ test "a tie that rounding has broken still counts as a tie" {
   ])
 }
 
+test "a combination that overlaps by 1 part in 10^8 isn't called separated" {
+  // The sum of a and b is at most 3 for each no, but for the last, and at least 3 for each yes.
+  a = column("a", [1, 0, 3, 0, 4, 1, 2])
+  b = Predictor { name: "b", values: [0.0, 2.0, 0.0, 3.0, 1.0, 4.0, 1.0 + 3e-8] }
+  expect glm.fit(:logistic, [a, b], floats([0, 0, 1, 1, 1, 1, 0])) succeeds
+}
+
 test "a baseline group with no events is found, though it has no column of its own" {
   groups = [column("east", [0, 0, 1, 1, 0, 0]), column("west", [0, 0, 0, 0, 1, 1])]
   expect glm.fit(:poisson, groups, floats([0, 0, 3, 1, 0, 2])) fails :separated_by_combination([
@@ -75,7 +83,8 @@ test "a baseline group with no events is found, though it has no column of its o
 
 test "far outliers aren't mistaken for separation" {
   far = each(1_000_000, 1_000_000_000_000, 1_000_000_000_000_000)
-  x = column("x", [1, 2, 3, 4, 5, 6, 7, far, 2 * far, 3 * far, 4 * far])
+  sign = each(1, -1)
+  x = column("x", [1, 2, 3, 4, 5, 6, 7, far, 2 * far, 3 * far, 4 * far].map(each => sign * each))
   z = column("z", [1, 5, 2, 4, 3, 1, 5, 3, 3, 3, 3])
   expect glm.fit(:logistic, [x, z], floats([0, 0, 0, 0, 0, 0, 0, 1, 0, 1, 0])) succeeds
 }
@@ -83,7 +92,7 @@ test "far outliers aren't mistaken for separation" {
 test "a far outlier doesn't hide a combination that separates" {
   // The counts of 0 are all on one side of the line through the other two rows.
   x = Predictor { name: "x", values: [6800.0, -1.9, 0.078, -4.3, 0.45] }
-  z = column("z", [0, 2, 0, 2, each(-10_000_000, -999_999_999)])
+  z = column("z", [0, 2, 0, 2, each(-10_000_000, -999_999_999, -99_999_999_999)])
   expect glm.fit(:poisson, [x, z], floats([0, 0, 0, 3, 1])) fails :separated_by_combination([
     "x", "z",
   ])
@@ -142,4 +151,19 @@ test "a hidden rule on three of many predictors is found" (seed: u32) {
   expect glm.fit(:logistic, predictors, outcomes) fails :separated_by_combination([
     "x1", "x2", "x5",
   ])
+}
+
+test "a rule that needs all of twelve predictors is found" {
+  var rng = random.new(1)
+  predictors = List.filled_by(12, at => Predictor {
+    name: "x{at}",
+    values: List.filled_by(400, _ => rng.normal()),
+  })
+
+  outcomes = List.filled_by(400, row => {
+    if math.sum_of(predictors, predictor => predictor.values[row]) > 0.0 { 1.0 } else { 0.0 }
+  })
+
+  expect glm.fit(:logistic, predictors, outcomes) fails Separation.separated_by_combination(names)
+    and names == predictors.map(predictor => predictor.name)
 }
