@@ -96,3 +96,27 @@ test "a step isn't trusted if its triangle is singular to rounding, even with no
   expect is_trustworthy(columns, scores, linear, Triangle(columns, [1.0, 1.0, 1e-24]))
   expect not is_trustworthy(columns, scores, linear, Triangle(columns, [1.0, 1.0, 1e-28]))
 }
+
+test "a step is the last only once its gain is lost in rounding, and is taken whole if it's safe" {
+  problem = line(:poisson, groups, [0.0, 1.0, 5.0, 4.0, 6.0, 8.0])
+  (distance, is_last) = each((1e-6, false), (1e-9, true))
+  start = [(2.0).ln(), (3.0).ln() + distance]
+  var descent = Descent { coefficients: start, deviances: [problem.deviance(start)] }
+  step = next_step(problem, descent) else panic("there's a step")
+  expect step.is_last == is_last
+  if not is_last {
+    expect descent.step_or_shorten(problem, step.change)
+    expect descent.coefficients[1].is_near((3.0).ln(), 1e-11)
+  }
+}
+
+// Whether a step is short if it moves a single row's linear predictor by this much.
+fn is_short_move(moved: F64, linear: F64) -> Bool { is_short([[1.0]], [moved], [linear]) }
+
+test is_short_move {
+  0.0009, 1.0    => true
+  -0.002, 1.0    => false
+  0.9, -1e6      => true
+  2.0, 1e6       => false
+  F64.nan(), 1.0 => false
+}

@@ -99,3 +99,8 @@ test "a gamma model that fits exactly has intervals of no width, and no NaN" {
   model = glm.fit(:gamma, [column("x", [1, 2, 3, 4])], floats([1, 1, 1, 1]))
   expect numbers(model.estimates()[0]) == [0.0, 1.0, 1.0, 1.0]
 }
+
+test "a level is between 0 and 1, and is neither" {
+  expect glm.Level.of(each(0.0, 1.0, -0.5, 1.01, 95.0, F64.nan())) is none
+  expect glm.Level.of(each(0.001, 0.999)) is not none
+}

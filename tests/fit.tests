@@ -53,7 +53,7 @@ test "the unit of exposure changes only the intercept" {
 }
 
 test "a predictor's unit and origin cost no precision" {
-  (unit, origin) = each((1e-290, 0.0), (1e290, 0.0), (-1.0, 0.0), (1.0, 1.8e12))
+  (unit, origin) = each((1e-290, 0.0), (1e290, 0.0), (-1e290, 0.0), (-1.0, 0.0), (1.0, 1.8e12))
   values = exams().predictors[0].values.map(hours => hours * unit + origin)
   model = Sample { ..exams(), predictors: [Predictor { name: "hours", values }] }.fit()
   expect agree([model.coefficients()[1] * unit, model.deviance()], [1.50464542837, 16.0597569287])
@@ -99,6 +99,15 @@ test "a predictor is redundant within 1 part in 10^8, and is fitted properly bey
     [(2.0).ln(), (2.0).ln(), (3.0).ln()],
     1e-6,
   )
+}
+
+fn many_times(values: [F64]) -> List<F64> {
+  List.filled_by(200 * values.size, at => values[at % values.size])
+}
+
+test "the limit for a redundant predictor doesn't depend on the number of rows" {
+  twins = near_twins(4e-8).map(each => Predictor { ..each, values: many_times(each.values) })
+  expect glm.fit(:poisson, twins, many_times(floats([2, 6, 3, 5, 7, 9]))) succeeds
 }
 
 test "a fit that's cut short fails, with its deviances so far" {
