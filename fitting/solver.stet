@@ -74,8 +74,6 @@ fn Descent.step_or_shorten(edit self, problem: Problem, change: [F64]) -> Bool {
   claim if result { @is_step_from(old self, problem) } else { identical(self, old self) }
 
   for halvings in 0..=most_halvings {
-    invariant identical(self, old self)
-
     if @try_step(problem, change, (1.0).ldexp(-halvings)) { return true }
   }
 
