@@ -1,6 +1,6 @@
 import glm { Estimate, Interval }
 
-import ./samples { agree, clotting, column, doctors, exams, floats }
+import ./samples { Sample, agree, clotting, column, doctors, exams, floats }
 
 fn ends(interval: Interval) -> List<F64> { [interval.low, interval.high] }
 
@@ -82,6 +82,17 @@ test "the baseline and the ratios match the reference at a level below the defau
   model = sample.fit()
   expect agree(ends(model.baseline(level: 0.8)), baseline, 1e-6)
   expect agree(ends(model.estimates(level: 0.8)[0].ratio), first_ratio, 1e-6)
+}
+
+test "the unit of exposure changes no interval or test, and not the warning" {
+  by_hour = each(exams(), doctors(), clotting()).uneven()
+  factor = each(60.0, 1e-200, 1e200)
+  hours = by_hour.exposures else panic("an uneven sample has exposures")
+  before = by_hour.fit()
+  after = Sample { ..by_hour, exposures: hours.map(each => each * factor) }.fit()
+  expect agree(numbers(after.estimates()[0]), numbers(before.estimates()[0]), 1e-5)
+  expect agree(ends(after.baseline()).map(each => each * factor), ends(before.baseline()), 1e-5)
+  expect after.summary() == before.summary()
 }
 
 test "two counts give the textbook interval at another level, with no degrees left" {

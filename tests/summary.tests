@@ -34,3 +34,16 @@ test "a ratio far from 1 keeps its digits" {
     .summary()
     .contains(expected)
 }
+
+test "the example in README.md prints what it says" {
+  night = Predictor { name: "night", values: [0, 0, 0, 1, 1, 1] }
+  model = glm.fit(:poisson, [night], [4, 7, 5, 12, 9, 16], exposures: [8, 12, 10, 8, 6, 12])
+  expect model.summary().lines() == [
+    "       rate ratio  95% low  95% high  p-value",
+    "night      2.6683   1.4844    4.7964   0.0010",
+    "Deviance 0.22 on 4 degrees of freedom, down from 12.05 (p-value 0.0006)",
+  ]
+
+  shift = model.predict([Predictor { name: "night", values: [1] }], exposures: [8])[0]
+  expect shift.value.to_fixed(1) == "11.4"
+}
