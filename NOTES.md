@@ -3,6 +3,7 @@
 ## Open questions
 - **What does an exposure mean for a yes-or-no outcome?** SPEC.md offers exposures without tying them to a family. Here they multiply the odds, as they multiply a Poisson or gamma mean. They are never a number of trials, and never a weight.
 - **Should a separated fit still return numbers?** SPEC.md only says that it's never called converged. Here it fails, and returns no coefficients, since any finite ones would depend on when the search was stopped.
+- **Should rows that expect almost no events be able to silence the warning about counts?** Today they can, since each one pulls the dispersion toward 0, and the warning needs it above 1. Counts of 0 and 20 in equal times get a warning, but not beside 20 rows with a tiny exposure and no events, though Farrington's p-value is still below 0.01. That strains rule 6. Without the condition, the warning would quote a dispersion below 1.
 
 ## Rules that always hold
 1. An outcome that's impossible for the family is never fitted. I'm told the number of every such row, and of no other.
@@ -17,11 +18,11 @@
 - Ties at the boundary still count as separation, since a coefficient still runs to infinity. For counts, that means that every count above 0 is at a predictor's lowest value, or every one at its highest.
 - One predictor's separation is judged exactly. For a combination, an overlap of less than about 1 part in 10^10 may count as a tie. The names given are a set from which none can be left out, and there may be other such sets.
 - Beside a far outlier, a combination that separates can be missed. The fit then fails with `NotConverged`, or names a predictor more than it needs. That happens to about 1 such data set in 500 with an outlier of 10^6 to 10^10 times the usual value, and to many beyond that.
-- A predictor is redundant if it's within 1 part in 10^8 of a combination of the intercept and those before it. It's refused, and never dropped silently.
+- A predictor is redundant if it's within 1 part in 10^8 of a combination of the intercept and those before it, as a share of its spread about its median. It's refused, and never dropped silently.
 - A row with an exposure of 0 is refused, even if its count is 0. A missing value (NaN) is refused, and never skipped.
 - A fit needs a row for each coefficient, and a gamma fit one more.
 - There's no tolerance to set. A fit has converged when the next step's gain is below the deviance's rounding error, and that step would barely move any row's prediction.
-- Data that's very nearly separated, or that mixes counts of 10^12 with counts of a few, may fail with `NotConverged` though a best fit exists.
+- Data that's very nearly separated, or that mixes counts of 10^12 with counts of a few, or whose outcomes per unit of exposure differ by a factor of 10^16, may fail with `NotConverged` though a best fit exists.
 - The warning about counts is given when the dispersion is above 1 and Farrington's form of Pearson's test has a p-value below 0.05. It doesn't widen the intervals.
 - A coefficient, a ratio or a prediction that's too large for a float is given as infinity.
 - `predict` matches predictors by name, and ignores any that the model doesn't have.

@@ -1,6 +1,6 @@
 # glm
 
-Logistic, Poisson and gamma regressions for Stet programs, fitted by reweighted least squares. It gives odds or rate ratios with their intervals, predictions, deviance tests, and a warning when counts vary more than the model allows. Data that would drive a coefficient to infinity is refused, and the cause is named.
+Logistic, Poisson and gamma regressions for Stet programs, fitted by reweighted least squares. It gives odds or rate ratios with their intervals, predictions, deviance tests, and a warning when counts vary more than the model allows. Data that would drive a coefficient to infinity is refused, and the cause is named unless a far outlier hides it.
 
 Add it to your project with `stet add DIR stats/glm`, where DIR is this folder.
 
@@ -66,15 +66,27 @@ A fit of a million rows took about 2 seconds with 10 predictors, and 6 with 30. 
 
 ## What's proved
 
-- `fit` rejects its outcomes exactly when one is impossible for the family, and lists the number of every such row, in order, and no other.
-- A logistic fit in which one predictor separates yes from no, with or without ties at the boundary, never returns a model. Unless the data is also malformed, the failure names every such predictor, and no other.
-- A model's `deviances()` never rise, and run from `null_deviance()` to `deviance()`. The solver's last deviance is that of the coefficients it ends on. The formula for deviance is only tested.
+Each of these holds for every call that doesn't panic.
+
+- **Impossible outcomes.** `fit` fails with `:impossible_outcomes` exactly when an outcome is impossible for the family, and lists the number of every such row, in order, and no other.
+- **Other bad data.** Data never gets a model if it has a predictor that isn't finite, an exposure that isn't finite and above 0, a wrong length, a repeated name or too few rows. Any other data with possible outcomes is only an `InputError` for a redundant predictor. Judging which predictors are redundant is only tested.
+- **Separation by one predictor.** If one predictor separates yes from no, with or without ties at the boundary, the fit never returns a model. The same goes for a predictor that isn't constant and has every count above 0 at its lowest value, or every one at its highest. Unless the data is malformed or is `:same_outcomes`, the failure names every such predictor, and no other. No other data fails with `:separated_by`.
+- **Outcomes on one side.** Data that's all yes, all no or all 0 never gets a model. It fails with `:same_outcomes` unless it's malformed, and no other data does.
+- **Deviance never rises,** in a model's `deviances()` or in a `NotConverged`. A model's deviances run from `null_deviance()`, which is finite, to `deviance()`, which is no higher. That the first is the best with no predictors is only tested.
+- **A model's deviance is that of its own coefficients,** on the family, outcomes, exposures and predictors that you gave. The proof is about the coefficients that the model keeps, which are for scaled and centered predictors. The scaling, the way back to your units in `coefficients()`, and the formula for deviance are only tested.
+- **A warning about counts** only comes from a Poisson model whose `dispersion()` is above 1, and has a p-value below 0.05. Working out those two numbers, and that a warning comes when it should, are only tested.
+- **No prediction from bad rows.** `predict` only answers if it has finite values for each of the model's predictors, and any exposures are valid. It then gives one prediction for each row. Their values are only tested.
+
+Nothing proves that a fit ever converges, or that a converged one is the best.
 
 ## What's only tested
 
-- Coefficients, intervals, p-values and deviance tests, against 50-digit values for three published data sets (tests/reference.py). Predictions, against textbook formulas.
-- That a converged fit is the best one, on random data, and that the unit of exposure changes only the baseline.
-- Separation of counts, and by several predictors together, against an exact search on small grids.
-- That about 5% of true Poisson samples get the warning and about 95% of their intervals hold the truth, by simulation.
+- Coefficients, intervals, p-values, predictions and deviance tests, against 50-digit values from tests/reference.py. They're for three published data sets, and cover unequal exposures in each family, and levels of 80% and 95%. The warning's p-value is checked the same way.
+- On random data: that a converged fit is the best one, and that its deviance, dispersion, standard errors and predictions are what the textbook's formulas give for its `coefficients()`.
+- That the unit of exposure changes only the baseline.
+- Separation by two or three predictors together, and the names that are given, against an exact search on small grids. Beside a far outlier the cause is sometimes missed (NOTES.md), but in tests such data has never got a model.
+- That about 5% of true Poisson samples get the warning and about 95% of their intervals hold the truth, by simulation, and that counts with a hidden cause get the warning.
+- That the largest and smallest floats cause no panic and no NaN.
+- That a million rows of each family converge on the truth (test/million_rows.stet).
 
-Indexes and sizes are checked at run time.
+Indexes, sizes and levels are checked at run time.
