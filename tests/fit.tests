@@ -3,7 +3,7 @@ import random
 
 import glm { Predictor }
 
-import ./samples { Sample, agree, clotting, column, doctors, exams, floats }
+import ./samples { Sample, agree, clotting, column, doctors, exams, floats, runs }
 
 test "a logistic fit matches the reference" {
   model = exams().fit()
@@ -167,4 +167,11 @@ test "on skewed random data, the fit ends where the pulls on each coefficient ca
   }
 
   expect model.deviances().reversed().is_sorted()
+}
+
+test "a plain two-by-two table of 30,000 rows gets its odds ratio" {
+  treated = Predictor { name: "treated", values: runs([(15_000, 0.0), (15_000, 1.0)]) }
+  answers = runs([(6103, 1.0), (8897, 0.0), (3060, 1.0), (11_940, 0.0)])
+  found = glm.fit(:logistic, [treated], answers).estimates()[0].ratio.value
+  expect agree([found], [(3060.0 / 11_940.0) / (6103.0 / 8897.0)])
 }

@@ -20,6 +20,11 @@ pub fn floats(values: [Int]) -> List<F64> { values.map(value => F64(value)) }
 
 pub fn column(name: Str, values: [Int]) -> Predictor { Predictor { name, values: floats(values) } }
 
+// Each value, repeated as many times as its count says.
+pub fn runs(counts: [(Size, F64)]) -> List<F64> {
+  counts.flat_map(((count, value)) => List.filled(count, value))
+}
+
 // Whether each number matches to within this share of its size.
 pub fn agree(found: [F64], expected: [F64], tolerance: F64 = 1e-7) -> Bool {
   if found.size != expected.size { return false }
