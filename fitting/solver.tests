@@ -120,3 +120,27 @@ test is_short_move {
   2.0, 1e6       => false
   F64.nan(), 1.0 => false
 }
+
+// If the deviance were further off than this, the solver would wait for gains that it can't see.
+test "a deviance is within its rounding error, however many rows are alike" (seed: u32) {
+  family = each(Family.all)
+  var rng = random.new(seed)
+  outcomes = if family == :gamma { [1.0, 2.0] } else { [0.0, 1.0] }
+  coefficients = [rng.normal(), rng.normal()]
+
+  // Each cell of a two-by-two table is one row, many times over.
+  var xs = List<F64>(), repeated = List<F64>(), expected = 0.0
+  for x in [0.0, 1.0] {
+    for outcome in outcomes {
+      count = 1 + rng.below(20_000)
+      xs.grow_by(count, x)
+      repeated.grow_by(count, outcome)
+      expected += F64(count) * line(family, [x], [outcome]).deviance(coefficients)
+    }
+  }
+
+  problem = line(family, xs, repeated)
+  descent = Descent { coefficients, deviances: [problem.deviance(coefficients)] }
+  allowed = rounding_error(problem, descent, List.filled(xs.size, 0.0))
+  expect descent.deviance().is_near(expected, allowed)
+}
