@@ -17,10 +17,12 @@ pub fn Problem.linear_predictors(self, coefficients: [F64]) -> List<F64> {
   combine(@columns, coefficients, @offsets)
 }
 
+// The sum is exact, since the error of a plain one grows with the number of rows that are alike,
+// and would hide gains that `rounding_error` says can be seen.
 pub fn Problem.deviance(self, coefficients: [F64]) -> F64 {
-  math.sum_of_pairs(@outcomes, @linear_predictors(coefficients), (outcome, linear) => {
-    likelihood.deviance(@family, outcome, linear)
-  })
+  var rows = @linear_predictors(coefficients)
+  for at, edit row in rows { row = likelihood.deviance(@family, @outcomes[at], row) }
+  math.exact_sum(rows)
 }
 
 // No deviance is above the one before it. A NaN after the first would make this false too.
