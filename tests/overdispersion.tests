@@ -37,18 +37,12 @@ test "a row whose expected count rounds to 0 doesn't silence the warning" {
     and agree([warning.dispersion], [7.40864490986 * 6.0 / 7.0], 1e-6)
 }
 
-test "the warning starts where the dispersion passes 1" {
-  // Two counts that are far apart make Pearson's statistic 20. Each brief row adds a degree of
-  // freedom, but next to nothing to that. Farrington's p-value stays below 0.01.
-  (brief_rows, expected) = each((18, some(20.0 / 19.0)), (20, none))
+test "counts of 0 and 20 in equal times get a warning, beside brief rows with no events" {
+  brief_rows = each(18, 20, 2000)
   counts = [0.0, 20.0] + List.filled(brief_rows, 0.0)
   hours = [1.0, 1.0] + List.filled(brief_rows, 1e-12)
-  found = glm.fit(:poisson, [], counts, hours).overdispersion()
-  if expected is some(dispersion) {
-    expect found is some(warning) and agree([warning.dispersion], [dispersion])
-  } else {
-    expect found is none
-  }
+  expect glm.fit(:poisson, [], counts, hours).overdispersion() is some(warning)
+    and agree([warning.dispersion], [20.0], 1e-6)
 }
 
 test "steady counts, other families and models with no degrees left get no warning" {
