@@ -90,3 +90,41 @@ test "counts with a hidden cause are warned about" {
     expect simulated(edit rng, 100, 5.0, 0.6).overdispersion() is not none
   }
 }
+
+test "rows that expect next to no events change no warning, and bring none" (seed: u32) {
+  var rng = random.new(seed)
+  noise = each(0.0, 0.6)
+  xs = List.filled_by(30, _ => rng.normal())
+  counts = xs.map(x => draw_count(edit rng, 8.0 * (0.5 * x + noise * rng.normal()).exp()))
+  before = glm.fit(:poisson, [Predictor { name: "x", values: xs }], counts).overdispersion()
+
+  // A row can expect little because it's brief, or because of its predictors.
+  (x, hours) = each((0.0, 1e-20), (-1e4, 1.0))
+  extra = 1 + rng.below(1000)
+  after = glm.fit(
+    :poisson,
+    [Predictor { name: "x", values: xs + List.filled(extra, x) }],
+    counts + List.filled(extra, 0.0),
+    List.filled(xs.size, 1.0) + List.filled(extra, hours),
+  ).overdispersion()
+
+  expect agree(numbers(after), numbers(before), 1e-3)
+}
+
+fn numbers(warning: glm.Overdispersion?) -> List<F64> {
+  found = warning else return []
+  [found.dispersion, found.p_value]
+}
+
+test "among many brief rows, counts are warned about if they vary too much, and seldom if not" {
+  (noise, fewest, most) = each((0.0, 0, 11), (0.5, 95, 100))
+  hours = List.filled(20, 1.0) + List.filled(1000, each(1e-3, 1e-4))
+  var rng = random.new(1), warned = 0
+  for _ in 0..100 {
+    counts = hours.map(each => draw_count(edit rng, 20.0 * each * (noise * rng.normal()).exp()))
+    if glm.fit(:poisson, [], counts, hours).overdispersion() is not none { warned += 1 }
+  }
+
+  // The limit of 11 is 5% and three standard deviations.
+  expect fewest <= warned <= most
+}
