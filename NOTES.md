@@ -3,7 +3,6 @@
 ## Open questions
 - **What does an exposure mean for a yes-or-no outcome?** SPEC.md offers exposures without tying them to a family. Here they multiply the odds, as they multiply a Poisson or gamma mean. They are never a number of trials, and never a weight.
 - **Should a separated fit still return numbers?** SPEC.md only says that it's never called converged. Here it fails, and returns no coefficients, since any finite ones would depend on when the search was stopped.
-- **Should rows that expect almost no events be able to silence the warning about counts?** Today they can, since each one pulls the dispersion toward 0, and the warning needs it above 1. Counts of 0 and 20 in equal times get a warning, but not beside 20 rows with a tiny exposure and no events, though Farrington's p-value is still below 0.01. That strains rule 6. Without the condition, the warning would quote a dispersion below 1.
 
 ## Rules that always hold
 1. An outcome that's impossible for the family is never fitted. I'm told the number of every such row, and of no other.
@@ -23,6 +22,6 @@
 - A fit needs a row for each coefficient, and a gamma fit one more.
 - There's no tolerance to set. A fit has converged when the next step's gain is below the deviance's rounding error, and that step would barely move any row's prediction.
 - Data that's very nearly separated, or that mixes counts of 10^12 with counts of a few, or whose outcomes per unit of exposure differ by a factor of 10^16, may fail with `NotConverged` though a best fit exists.
-- The warning about counts is given when the dispersion is above 1 and Farrington's form of Pearson's test has a p-value below 0.05. It doesn't widen the intervals.
+- The warning about counts is given when the dispersion is above 1 and Farrington's form of Pearson's test has a p-value below 0.05. In both, a row that expects less than one event counts as that much of a row, so the warning's dispersion can differ from `dispersion()`. It doesn't widen the intervals.
 - A coefficient, a ratio or a prediction that's too large for a float is given as infinity.
 - `predict` matches predictors by name, and ignores any that the model doesn't have.

@@ -74,7 +74,7 @@ Each of these holds for every call that doesn't panic.
 - **Outcomes on one side.** Data that's all yes, all no or all 0 never gets a model. It fails with `:same_outcomes` unless it's malformed, and no other data does.
 - **Deviance never rises,** in a model's `deviances()` or in a `NotConverged`. A model's deviances run from `null_deviance()`, which is finite, to `deviance()`, which is no higher. That the first is the best with no predictors is only tested.
 - **A model's deviance is that of its own coefficients,** on the family, outcomes, exposures and predictors that you gave. The proof is about the coefficients that the model keeps, which are for scaled and centered predictors. The scaling, the way back to your units in `coefficients()`, and the formula for deviance are only tested.
-- **A warning about counts** only comes from a Poisson model whose `dispersion()` is above 1, and has a p-value below 0.05. Working out those two numbers, and that a warning comes when it should, are only tested.
+- **A warning about counts** only comes from a Poisson model with degrees of freedom left, and quotes a dispersion above 1 and a p-value below 0.05. Working out those two numbers, and that a warning comes when it should, are only tested.
 - **No prediction from bad rows.** `predict` only answers if it has finite values for each of the model's predictors, and any exposures are valid. It then gives one prediction for each row. Their values are only tested.
 
 Nothing proves that a fit ever converges, or that a converged one is the best.
@@ -85,7 +85,7 @@ Nothing proves that a fit ever converges, or that a converged one is the best.
 - On random data: that a converged fit is the best one, and that its deviance, dispersion, standard errors and predictions are what the textbook's formulas give for its `coefficients()`.
 - That the unit of exposure changes only the baseline.
 - Separation by two or three predictors together, and the names that are given, against an exact search on small grids. Beside a far outlier the cause is sometimes missed (NOTES.md), but in tests such data has never got a model.
-- That about 5% of true Poisson samples get the warning and about 95% of their intervals hold the truth, by simulation, and that counts with a hidden cause get the warning.
+- That about 5% of true Poisson samples get the warning and about 95% of their intervals hold the truth, by simulation, and that counts with a hidden cause get the warning, even among many rows that expect almost no events.
 - That the largest and smallest floats cause no panic and no NaN.
 - That a million rows of each family converge on the truth (test/million_rows.stet).
 

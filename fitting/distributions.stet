@@ -10,15 +10,24 @@ pub type Reference = known_dispersion | estimated_dispersion(Int)
 pub fn Reference.tail(self, statistic: F64, degrees: Int) -> F64 {
   require degrees >= 1
 
+  match self {
+    :known_dispersion => chi_square_tail(statistic, F64(degrees))
+    :estimated_dispersion(residual) => f_tail(statistic, F64(degrees), F64(residual))
+  }
+}
+
+// The degrees of freedom needn't be whole.
+pub fn chi_square_tail(statistic: F64, degrees: F64) -> F64 {
   if statistic <= 0.0 { return 1.0 }
   if statistic == F64.infinity() { return 0.0 }
-  match self {
-    :known_dispersion => upper_gamma(F64(degrees) / 2.0, statistic / 2.0)
-    :estimated_dispersion(residual) => {
-      total = F64(residual) + statistic
-      lower_beta(F64(residual) / 2.0, F64(degrees) / 2.0, F64(residual) / total, statistic / total)
-    }
-  }
+  upper_gamma(degrees / 2.0, statistic / 2.0)
+}
+
+fn f_tail(statistic: F64, degrees: F64, residual: F64) -> F64 {
+  if statistic <= 0.0 { return 1.0 }
+  if statistic == F64.infinity() { return 0.0 }
+  total = residual + statistic
+  lower_beta(residual / 2.0, degrees / 2.0, residual / total, statistic / total)
 }
 
 // How many standard errors an interval needs on each side to have this level of confidence.

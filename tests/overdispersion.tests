@@ -19,7 +19,7 @@ test "the warning starts where the chance falls below 5%" {
 
 test "the warning's p-value matches the reference, for counts of 0, 1 and more" {
   (sample, expected) = each(
-    (faults(), [7.40864490986, 4.49593989861e-7]),
+    (faults(), [6.32671002175, 1.48205250089e-6]),
     (doctors(), [8.81532096303, 4.99554927039e-11]),
   )
   expect sample.fit().overdispersion() is some(warning)
@@ -32,9 +32,8 @@ test "a row whose expected count rounds to 0 doesn't silence the warning" {
   sample.outcomes.push(0.0)
   sample.exposures = (faults().exposures else panic("faults has exposures")) + [1.0]
 
-  // The row adds a degree of freedom, and nothing to Pearson's statistic.
   expect sample.fit().overdispersion() is some(warning)
-    and agree([warning.dispersion], [7.40864490986 * 6.0 / 7.0], 1e-6)
+    and agree([warning.dispersion], [6.32671002175], 1e-6)
 }
 
 test "counts of 0 and 20 in equal times get a warning, beside brief rows with no events" {
@@ -43,6 +42,20 @@ test "counts of 0 and 20 in equal times get a warning, beside brief rows with no
   hours = [1.0, 1.0] + List.filled(brief_rows, 1e-12)
   expect glm.fit(:poisson, [], counts, hours).overdispersion() is some(warning)
     and agree([warning.dispersion], [20.0], 1e-6)
+}
+
+test "several events in a row that expects almost none get a warning" {
+  // The other counts have a mean of 4 and a variance of 4.
+  usual = List.filled_by(100, row => if row % 2 == 0 { 2.0 } else { 6.0 })
+  hours = List.filled(100, 1.0) + [1e-6]
+  expect glm.fit(:poisson, [], usual + [0.0], hours).overdispersion() is none
+  expect glm.fit(:poisson, [], usual + [2.0], hours).overdispersion() is not none
+}
+
+test "an exact fit gets no warning from the degrees of freedom of rows that expect nothing" {
+  counts = [F64(each(1..40)), 0.0, 0.0]
+  brief = each(1e-4, 1e-12, 1e-17, 1e-300)
+  expect glm.fit(:poisson, [], counts, [1.0, brief, brief]).overdispersion() is none
 }
 
 test "steady counts, other families and models with no degrees left get no warning" {

@@ -64,9 +64,18 @@ def fit(family, columns, ys, exposures, level="0.95", new_rows=()):
 
     critical = findroot(lambda z: tail(z) - (1 - mpf(level)), 2)
 
-    def farrington():
-        statistic = sum((y - m) ** 2 / m - (y - m) / m for y, m in zip(ys, means))
-        return [gammainc(mpf(n - x.cols) / 2, statistic / 2, regularized=True)]
+    def warning():
+        """The dispersion and Farrington's p-value, where a row counts as at most its expected events."""
+        shares = [min(m, 1) for m in means]
+        free = [1 - m * (x[i, :] * covariance * x[i, :].T)[0] for i, m in enumerate(means)]
+        terms = [(y - m) ** 2 / m - (y - m) / m for y, m in zip(ys, means)]
+        excess = sum(sqrt(s) * (term - f) for s, term, f in zip(shares, terms, free))
+        variance = 2 * sum(s * f for s, f in zip(shares, free))
+        third_cumulant = 8 * sum(sqrt(s) ** 3 * f for s, f in zip(shares, free))
+        degrees = 8 * variance ** 3 / third_cumulant ** 2
+        statistic = degrees + excess * sqrt(2 * degrees / variance)
+        pearson = sum(s * (y - m) ** 2 / m for s, y, m in zip(shares, ys, means))
+        return [2 * pearson / variance, gammainc(degrees / 2, statistic / 2, regularized=True)]
 
     def predict(*values, exposure):
         row = matrix([1, *values])
@@ -79,7 +88,7 @@ def fit(family, columns, ys, exposures, level="0.95", new_rows=()):
         "coefficients": list(coefficients),
         "deviance": [sum(deviance(family, y, m) for y, m in zip(ys, means))],
         "dispersion": [dispersion],
-        **({"overdispersion's p-value": farrington()} if family == "poisson" else {}),
+        **({"warning": warning()} if family == "poisson" else {}),
         "standard errors": errors,
         "p-values": [tail(b / e) for b, e in zip(coefficients, errors)],
         "low ratios": [exp(b - critical * e) for b, e in zip(coefficients, errors)],
