@@ -111,6 +111,12 @@ test "a gamma model that fits exactly has intervals of no width, and no NaN" {
   expect numbers(model.estimates()[0]) == [0.0, 1.0, 1.0, 1.0]
 }
 
+test "a fixed price per hour doesn't depend on an unrelated predictor" {
+  bills = [100.0, 150.0, 50.0, 137.5]
+  model = glm.fit(:gamma, [column("floor", [4, 0, 9, 1])], bills, floats([8, 12, 4, 11]))
+  expect model.estimates()[0].p_value > 0.5 and model.test_against_null().p_value > 0.5
+}
+
 test "a level is between 0 and 1, and is neither" {
   expect glm.Level.of(each(0.0, 1.0, -0.5, 1.01, 95.0, F64.nan())) is none
   expect glm.Level.of(each(0.001, 0.999)) is not none
