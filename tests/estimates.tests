@@ -1,3 +1,5 @@
+import random
+
 import glm { Estimate, Interval }
 
 import ./samples { Sample, agree, clotting, column, doctors, exams, floats }
@@ -115,6 +117,25 @@ test "a fixed price per hour doesn't depend on an unrelated predictor" {
   bills = [100.0, 150.0, 50.0, 137.5]
   model = glm.fit(:gamma, [column("floor", [4, 0, 9, 1])], bills, floats([8, 12, 4, 11]))
   expect model.estimates()[0].p_value > 0.5 and model.test_against_null().p_value > 0.5
+}
+
+test "outcomes that follow a formula exactly show its effect, and no other" (seed: u32) {
+  var rng = random.new(seed)
+  (price, growth) = (each(12.5, 1e-200, 1e200), each(0.0, 1e-6, 0.3))
+  row_count = 4 + rng.below(40)
+  cause = column("cause", [0, 1, 0] + List.filled_by(row_count - 3, _ => rng.below(10)))
+  other = column("other", [0, 0, 1] + List.filled_by(row_count - 3, _ => rng.below(2)))
+  hours = List.filled_by(row_count, _ => F64(1 + rng.below(12)))
+  bills = List.filled_by(row_count, row => price * hours[row] * (growth * cause.values[row]).exp())
+
+  model = glm.fit(:gamma, [cause, other], bills, hours)
+  expect (model.test_against_null().p_value < 0.05) == (growth > 0.0)
+  for estimate in model.estimates() {
+    is_real = estimate.name == "cause" and growth > 0.0
+    expect (estimate.p_value < 0.05) == is_real
+    expect (model.test_without([estimate.name]).p_value < 0.05) == is_real
+    expect (estimate.ratio.low <= 1.0 <= estimate.ratio.high) == not is_real
+  }
 }
 
 test "a level is between 0 and 1, and is neither" {
