@@ -23,5 +23,6 @@
 - There's no tolerance to set. A fit has converged when the next step's gain is below the deviance's rounding error, and that step would barely move any row's prediction.
 - Data that's very nearly separated, or that mixes counts of 10^12 with counts of a few, or whose outcomes per unit of exposure differ by a factor of 10^16, may fail with `NotConverged` though a best fit exists.
 - The warning about counts is given when the dispersion is above 1 and Farrington's form of Pearson's test has a p-value below 0.05. In both, a row that expects less than one event counts as that much of a row, so the warning's dispersion can differ from `dispersion()`. It doesn't widen the intervals.
+- A gamma model that fits exactly still has intervals about 1 part in 10^12 wide, so that rounding error never counts as an effect.
 - A coefficient, a ratio or a prediction that's too large for a float is given as infinity.
 - `predict` matches predictors by name, and ignores any that the model doesn't have.

@@ -104,10 +104,17 @@ pub fn Model.dispersion(self) -> F64? {
   if @residual_degrees() > 0 { @pearson / F64(@residual_degrees()) } else { none }
 }
 
+// The logarithm of an outcome or an exposure can be as large as 745, and so be off by about this.
+const log_rounding = 1e-12
+
 // The dispersion that intervals and tests go by. Only the gamma family leaves it to the data.
 fn Model.assumed_dispersion(self) -> F64 {
   if @family() != :gamma { return 1.0 }
-  @dispersion() else panic("a gamma model has more rows than coefficients")
+  found = @dispersion() else panic("a gamma model has more rows than coefficients")
+
+  // An exact fit leaves only rounding error, which mustn't pass for an effect even if all of it
+  // lines up with a predictor.
+  max(found, F64(@problem.outcomes.size) * log_rounding * log_rounding)
 }
 
 fn Model.reference(self) -> Reference {
@@ -116,10 +123,5 @@ fn Model.reference(self) -> Reference {
 
 // The chance of so large a squared effect, or drop in deviance, if the true effect were none.
 fn Model.p_value(self, statistic: F64, degrees: Int) -> F64 {
-  // An exact gamma fit has a dispersion of 0, and no effect at all mustn't become 0 over 0.
-  if statistic == 0.0 {
-    1.0
-  } else {
-    @reference().tail(statistic / @assumed_dispersion(), degrees)
-  }
+  @reference().tail(statistic / @assumed_dispersion(), degrees)
 }

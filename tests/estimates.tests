@@ -108,9 +108,11 @@ test "two counts give the textbook interval at another level, with no degrees le
   expect agree([baseline.value] + ends(baseline), [10.0, 10.0 / spread, 10.0 * spread])
 }
 
-test "a gamma model that fits exactly has intervals of no width, and no NaN" {
+test "a gamma model that fits exactly has intervals only as wide as rounding, and no NaN" {
   model = glm.fit(:gamma, [column("x", [1, 2, 3, 4])], floats([1, 1, 1, 1]))
-  expect numbers(model.estimates()[0]) == [0.0, 1.0, 1.0, 1.0]
+  x = model.estimates()[0]
+  expect x.coefficient == 0.0 and x.p_value == 1.0 and 0.0 < x.standard_error < 1e-12
+  expect agree(ends(x.ratio), [1.0, 1.0], 1e-11)
 }
 
 test "a fixed price per hour doesn't depend on an unrelated predictor" {
