@@ -1,6 +1,8 @@
 // With a predictor for each group but the first, it takes all of them together to separate a first
 // group that has no events. Naming them shouldn't take much longer than a fit.
 
+import random
+
 import glm { Family, Predictor }
 
 const row_count = 6000
@@ -38,9 +40,28 @@ fn refusal(
 fn names_of(predictors: [Predictor]) -> List<Text> { predictors.map(predictor => predictor.name) }
 
 fn main() {
+  var rng = random.new(1)
   towns = List.filled_by(row_count, row => row % 200)
+  trades = List.filled_by(row_count, _ => rng.below(120))
   outcomes = List.filled_by(row_count, row => F64(row / 200 % 2))
-  predictors = indicators("town", 200, towns)
-  names = refusal(:poisson, predictors, outcomes, towns.map(town => town == 0))
-  if names != names_of(predictors) { panic("the names are wrong") }
+  (by_town, by_trade) = (indicators("town", 200, towns), indicators("trade", 120, trades))
+  unrelated = List.filled_by(10, at => Predictor {
+    name: "x{at}",
+    values: List.filled_by(row_count, _ => rng.normal()),
+  })
+
+  (with_unrelated, both) = (unrelated + by_town, by_town + by_trade)
+  first_town = towns.map(town => town == 0)
+  first_of_either = List.filled_by(row_count, row => towns[row] == 0 or trades[row] == 0)
+  (town_names, trade_names) = (names_of(by_town), names_of(by_trade))
+  for family in [Family.logistic, Family.poisson] {
+    if refusal(family, by_town, outcomes, first_town) != town_names
+        or refusal(family, with_unrelated, outcomes, first_town) != town_names {
+      panic("the towns weren't named")
+    }
+
+    // Either set of groups is a whole cause here.
+    names = refusal(family, both, outcomes, first_of_either)
+    if names != town_names and names != trade_names { panic("neither set was named") }
+  }
 }
