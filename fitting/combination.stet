@@ -9,7 +9,7 @@ import math
 import ./cone { Cone }
 import ./design { Scaling, median }
 import ./family { Family }
-import ./least_squares { Column, combine }
+import ./least_squares { Column, Triangle, combine }
 import ./separation { Separation, loses_by_falling, loses_by_rising }
 import ./solver { Problem }
 
@@ -37,26 +37,72 @@ pub fn check_combinations(problem: Problem, scalings: [Scaling]) {
 }
 
 // Narrows the predictors' columns down to some that still separate the outcomes.
-fn needed_columns(columns: [Column], pulls: [F64], direction: [F64]) -> List<Int> {
+fn needed_columns(columns: [Column], pulls: [F64], first: [F64]) -> List<Int> {
   // The cause is usually a few columns with large parts in the direction, and a search of a few is
   // far quicker than one of all.
-  ranked =
-    List.filled_by(columns.size - 1, at => at + 1).sorted_by(column => -direction[column].abs())
-  var count = 2
-  while count < ranked.size and not separate(columns, ranked[..count], pulls) { count *= 2 }
+  ranked = used_columns(first).sorted_by(column => -first[column].abs())
+  var direction = copy first, count = 2
+  while count < ranked.size {
+    if direction_among(columns, ranked[..count], pulls) is some(found) {
+      direction = found
+      break
+    }
 
-  var needed = copy ranked.first_items(count)
-  for candidate in reverse ranked.first_items(count) {
-    others = needed.filter(column => column != candidate)
-    if separate(columns, others, pulls) { needed = others }
+    count *= 2
   }
 
-  needed.sorted()
+  var certain = surely_needed(columns, pulls, direction)
+  for candidate in reverse ranked {
+    if direction[candidate] == 0.0 or certain.has(candidate) { continue }
+    others = used_columns(direction).filter(column => column != candidate)
+    direction = direction_among(columns, others, pulls) else continue
+    certain = surely_needed(columns, pulls, direction)
+  }
+
+  used_columns(direction)
 }
 
-// Whether the intercept and the chosen columns separate the outcomes.
-fn separate(columns: [Column], chosen: [Int], pulls: [F64]) -> Bool {
-  separating_direction([columns[0]] + chosen.map(column => columns[column]), pulls) is not none
+// The predictors' columns that have a part in the direction.
+fn used_columns(direction: [F64]) -> List<Int> {
+  List.filled_by(direction.size - 1, at => at + 1).filter(column => direction[column] != 0.0)
+}
+
+// A separating direction that only uses the intercept and the chosen columns.
+fn direction_among(columns: [Column], chosen: [Int], pulls: [F64]) -> List<F64>? {
+  kept = [0] + chosen
+  found = try separating_direction(kept.map(column => columns[column]), pulls)
+  var direction = List.filled(columns.size, 0.0)
+  for at, column in kept { direction[column] = found[at] }
+  direction
+}
+
+// A part of a direction, or of a column, that's this large a share of it isn't rounding error.
+const clear_share = 1e-4
+
+// If no other direction on the same columns separates the outcomes, then each column with a part in
+// this one is needed. That saves a search for each of them, of which there can be hundreds when a
+// first group has no events. Returns no columns if there may be another direction.
+fn surely_needed(columns: [Column], pulls: [F64], direction: [F64]) -> List<Int> {
+  used = used_columns(direction)
+  largest = used.max_by(column => direction[column].abs()) else return []
+
+  // Any other direction, less some multiple of this one, would leave out the largest column and
+  // still harm none of the rows that this one leaves tied. So it would either move none of them, or
+  // separate them.
+  tied = List.filled_by(pulls.size, row => row).filter(row => {
+    (moved, margin) = row_move(columns, direction, row)
+    moved.abs() <= margin
+  })
+
+  rest = ([0] + used.filter(column => column != largest)).map(
+    column => tied.map(row => columns[column][row])
+  )
+  if Triangle(rest, List.filled(tied.size, 1.0)).first_dependent(clear_share) is not none
+      or search(rest, tied.map(row => pulls[row])) is not none {
+    return []
+  }
+
+  used.filter(column => direction[column].abs() >= clear_share * direction[largest].abs())
 }
 
 // 1 if the row gains from a higher linear predictor without end, -1 if from a lower one, or else 0.
@@ -136,11 +182,17 @@ fn gain(pull: F64, moved: F64) -> F64 {
 fn is_separating(columns: [Column], pulls: [F64], direction: [F64]) -> Bool {
   var some_row_gains = false
   for row, row_pull in pulls {
-    moved = math.sum_of_pairs(columns, direction, (column, step) => column[row] * step)
-    size = math.sum_of_pairs(columns, direction, (column, step) => (column[row] * step).abs())
-    if gain(row_pull, moved) < -tie_tolerance * size { return false }
-    if gain(row_pull, moved) > tie_tolerance * size { some_row_gains = true }
+    (moved, margin) = row_move(columns, direction, row)
+    if gain(row_pull, moved) < -margin { return false }
+    if gain(row_pull, moved) > margin { some_row_gains = true }
   }
 
   some_row_gains
+}
+
+// How far the direction moves a row's linear predictor, and the most that would count as a tie.
+fn row_move(columns: [Column], direction: [F64], row: Int) -> (F64, F64) {
+  moved = math.sum_of_pairs(columns, direction, (column, step) => column[row] * step)
+  size = math.sum_of_pairs(columns, direction, (column, step) => (column[row] * step).abs())
+  (moved, tie_tolerance * size)
 }
