@@ -35,6 +35,17 @@ test "a ratio far from 1 keeps its digits" {
     .contains(expected)
 }
 
+test "a ratio close to 1 keeps its digits" {
+  values = exams().predictors[0].values.map(hours => hours * 36_000.0)
+  summary = Sample { ..exams(), predictors: [Predictor { name: "x", values }] }.fit().summary()
+  expect summary.lines()[1].words().list() == ["x", "1.0000418", "1.0000076", "1.0000760", "0.0167"]
+}
+
+test "a ratio that rounds up to a power of ten is written as one" {
+  model = glm.fit(:poisson, [Predictor { name: "x", values: [0, 1] }], [1.0, 9_999_600.0])
+  expect model.summary().lines()[1].words().get(1) == "1.000e7"
+}
+
 test "the example in README.md prints what it says" {
   night = Predictor { name: "night", values: [0, 0, 0, 1, 1, 1] }
   model = glm.fit(:poisson, [night], [4, 7, 5, 12, 9, 16], exposures: [8, 12, 10, 8, 6, 12])
