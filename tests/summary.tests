@@ -1,4 +1,6 @@
-import glm { Predictor }
+import random
+
+import glm { Interval, Predictor }
 
 import ./samples { Sample, clotting, doctors, exams }
 
@@ -44,6 +46,21 @@ test "a ratio close to 1 keeps its digits" {
 test "a ratio that rounds up to a power of ten is written as one" {
   model = glm.fit(:poisson, [Predictor { name: "x", values: [0, 1] }], [1.0, 9_999_600.0])
   expect model.summary().lines()[1].words().get(1) == "1.000e7"
+}
+
+test "in any unit, the printed numbers give the effect and its interval" (seed: u32) {
+  var rng = random.new(seed)
+  unit = each(1.0, -1.0) * (10.0).pow(13.0 * rng.float() - 1.0)
+  sample = each(exams(), doctors(), clotting())
+  values = sample.predictors[0].values.map(value => value * unit)
+  model = Sample { ..sample, predictors: [Predictor { name: "x", values }] }.fit()
+
+  Interval { value, low, high } = model.estimates()[0].ratio
+  reach = max(low.ln().abs(), high.ln().abs())
+  words = model.summary().lines()[1].words().list()
+  for at, ratio in [value, low, high] {
+    expect words[at + 1].to_float() is some(shown) and shown.ln().is_near(ratio.ln(), 0.01 * reach)
+  }
 }
 
 test "the example in README.md prints what it says" {
