@@ -25,4 +25,5 @@
 - The warning about counts is given when the dispersion is above 1 and Farrington's form of Pearson's test has a p-value below 0.05. In both, a row that expects less than one event counts as that much of a row, so the warning's dispersion can differ from `dispersion()`. It doesn't widen the intervals.
 - A gamma model that fits exactly still has intervals about 1 part in 10^12 wide, so that rounding error never counts as an effect.
 - A coefficient, a ratio or a prediction that's too large for a float is given as infinity.
+- `summary` gives a ratio four decimal places, or more if its whole interval is within 1% of 1.
 - `predict` matches predictors by name, and ignores any that the model doesn't have.

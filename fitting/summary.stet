@@ -10,11 +10,12 @@ pub fn Model.summary(self, level: Level = 0.95) -> Text {
   ]
   for estimate in @estimates(level) {
     Interval { value, low, high } = estimate.ratio
+    places = decimal_places(estimate.ratio)
     rows.push([
       estimate.name,
-      ratio_text(value),
-      ratio_text(low),
-      ratio_text(high),
+      ratio_text(value, places),
+      ratio_text(low, places),
+      ratio_text(high, places),
       p_text(estimate.p_value),
     ])
   }
@@ -36,10 +37,18 @@ table ratio_name(family: Family) -> Str {
   :gamma    => "mean ratio"
 }
 
-fn ratio_text(ratio: F64) -> Text {
-  if 0.001 <= ratio < 1e6 or ratio == 0.0 or not ratio.is_finite() { return ratio.to_fixed(4) }
+// A predictor in a small unit has a ratio close to 1, whose effect is all in the later digits. So
+// this gives three digits of the interval's reach from 1, as far as a float has them.
+fn decimal_places(ratio: Interval) -> Int {
+  reach = max(ratio.high - 1.0, 1.0 - ratio.low)
+  (2.0 - reach.log10().floor()).to_int_clamped(4, 16)
+}
+
+fn ratio_text(ratio: F64, places: Int) -> Text {
+  if 0.001 <= ratio < 1e6 or ratio == 0.0 or not ratio.is_finite() { return ratio.to_fixed(places) }
   exponent = ratio.log10().floor()
-  "{(10.0).pow(ratio.log10() - exponent).to_fixed(3)}e{exponent}"
+  digits = (10.0).pow(ratio.log10() - exponent).to_fixed(3)
+  if digits == "10.000" { "1.000e{exponent + 1.0}" } else { "{digits}e{exponent}" }
 }
 
 fn p_text(p_value: F64) -> Text {
