@@ -75,9 +75,9 @@ Each of these holds for every call that doesn't panic.
 - **Deviance never rises,** in a model's `deviances()` or in a `NotConverged`. A model's deviances run from `null_deviance()`, which is finite, to `deviance()`, which is no higher. That the first is the best with no predictors is only tested.
 - **A model's deviance is that of its own coefficients,** on the family, outcomes, exposures and predictors that you gave. The proof is about the coefficients that the model keeps, which are for scaled and centered predictors. The scaling, the way back to your units in `coefficients()`, and the formula for deviance are only tested.
 - **A warning about counts** only comes from a Poisson model with degrees of freedom left, and quotes a dispersion above 1 and a p-value below 0.05. Working out those two numbers, and that a warning comes when it should, are only tested.
-- **No prediction from bad rows.** `predict` only answers if it has finite values for each of the model's predictors, and any exposures are valid. It then gives one prediction for each row. Their values are only tested.
+- **No prediction from bad rows.** `predict` only answers if it has finite values for each of the model's predictors, and any exposures are valid. It then gives one prediction for each row. Their values, and that good rows are never refused, are only tested.
 
-Nothing proves that a fit ever converges, or that a converged one is the best.
+Nothing proves that good data ever gets a model, or that a converged fit is the best. So `NotConverged` and `:separated_by_combination` are only tested to come when they should.
 
 ## What's only tested
 
@@ -85,8 +85,9 @@ Nothing proves that a fit ever converges, or that a converged one is the best.
 - On random data: that a converged fit is the best one, and that its deviance, dispersion, standard errors and predictions are what the textbook's formulas give for its `coefficients()`.
 - That the unit of exposure changes only the baseline.
 - Separation by two or three predictors together, and the names that are given, against an exact search on small grids. Beside a far outlier the cause is sometimes missed (NOTES.md), but in tests such data has never got a model.
-- That about 5% of true Poisson samples get the warning and about 95% of their intervals hold the truth, by simulation, and that counts with a hidden cause get the warning, even among many rows that expect almost no events.
+- That about 5% of true Poisson samples get the warning and about 95% of their intervals hold the truth, by simulation, and that counts with a hidden cause get the warning, even among many rows that expect almost no events. With very rare events, about 11% of true samples get it (NOTES.md).
+- That a gamma model which fits exactly shows no effect that's only rounding error.
 - That the largest and smallest floats cause no panic and no NaN.
-- That a million rows of each family converge on the truth (test/million_rows.stet).
+- That a million rows of each family converge on the truth (test/million_rows.stet), and that a combination of 199 predictors is named without a long wait (test/many_groups.stet).
 
 Indexes, sizes and levels are checked at run time.
