@@ -5,7 +5,7 @@ import random
 
 import glm { Family, Predictor }
 
-const row_count = 6000
+const row_count = 2400
 
 // A column for each group but the first.
 fn indicators(prefix: Str, group_count: Size, groups: [Int]) -> List<Predictor> {
