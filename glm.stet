@@ -85,7 +85,7 @@ pub fn fit(
 
   scalings = predictors.map(predictor => Scaling(predictor))
   columns = design.independent_columns(predictors, scalings, outcomes.size)
-  problem = Problem { family, columns, outcomes, offsets }
+  problem = Problem { family, columns, outcomes, sizes: List.filled(outcomes.size, 1.0), offsets }
   combination.check_combinations(problem, scalings)
   descent = solver.solve(problem, max_steps)
   model.assemble(scalings, problem, descent)

@@ -47,13 +47,14 @@ pub fn assemble(
 ) -> Model {
   proved require descent.is_measured_on(problem), descent.is_sound()
 
-  family = problem.family
+  Problem { family, outcomes, sizes, .. } = problem
   linears = problem.linear_predictors(descent.coefficients)
-  information =
-    Triangle(problem.columns, linears.map(linear => likelihood.information(family, linear)))
-  pearson = math.sum_of_pairs(problem.outcomes, linears, (outcome, linear) => {
-    likelihood.pearson(family, outcome, linear)
-  })
+  weights =
+    List.filled_by(linears.size, at => likelihood.information(family, sizes[at], linears[at]))
+  information = Triangle(problem.columns, weights)
+  pearson = math.sum(List.filled_by(linears.size, at => {
+    likelihood.pearson(family, outcomes[at], sizes[at], linears[at])
+  }))
 
   Model { scalings, problem, descent, information, pearson }
 }

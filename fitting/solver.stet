@@ -6,11 +6,18 @@ import ./family { Family }
 import ./least_squares { Column, Triangle, add_multiple, axis, combine }
 import ./likelihood
 
-// What's to be fitted. The first column is the intercept's, and is all ones.
-pub data Problem { family: Family, columns: List<Column>, outcomes: List<F64>, offsets: List<F64> }
+// What's to be fitted. The first column is the intercept's, and is all ones. Each outcome is the
+// total of as many cases as its row's size.
+pub data Problem {
+  family: Family,
+  columns: List<Column>,
+  outcomes: List<F64>,
+  sizes: List<F64>,
+  offsets: List<F64>,
+}
 
 pub fn Problem.with_columns(self, take columns: List<Column>) -> Problem {
-  Problem { family: @family, columns, outcomes: @outcomes, offsets: @offsets }
+  Problem { family: @family, columns, outcomes: @outcomes, sizes: @sizes, offsets: @offsets }
 }
 
 pub fn Problem.linear_predictors(self, coefficients: [F64]) -> List<F64> {
@@ -21,7 +28,10 @@ pub fn Problem.linear_predictors(self, coefficients: [F64]) -> List<F64> {
 // and would hide gains that `rounding_error` says can be seen.
 pub fn Problem.deviance(self, coefficients: [F64]) -> F64 {
   var rows = @linear_predictors(coefficients)
-  for at, edit row in rows { row = likelihood.deviance(@family, @outcomes[at], row) }
+  for at, edit row in rows {
+    row = likelihood.deviance(@family, @outcomes[at], @sizes[at], row)
+  }
+
   math.exact_sum(rows)
 }
 
@@ -105,8 +115,8 @@ pub fn solve(problem: Problem, max_steps: Size) -> Descent {
   claim if succeeds { result.is_measured_on(problem) and result.is_sound() }
   claim if fails NotConverged { deviances, .. } { deviances.size > 0 and never_rises(deviances) }
 
-  Problem { family, columns, outcomes, offsets } = problem
-  intercept = likelihood.starting_intercept(family, outcomes, offsets)
+  Problem { family, columns, outcomes, sizes, offsets } = problem
+  intercept = likelihood.starting_intercept(family, outcomes, sizes, offsets)
   baseline = descend(problem.with_columns([columns[0]]), [intercept], max_steps)
   descend(problem, baseline.coefficients + List.filled(columns.size - 1, 0.0), max_steps)
 }
@@ -144,11 +154,14 @@ data Step { change: List<F64>, is_last: Bool }
 fn next_step(problem: Problem, descent: Descent) -> Step? {
   claim if result is not none { descent.deviance().is_finite() }
 
-  Problem { family, columns, outcomes, .. } = problem
+  Problem { family, columns, outcomes, sizes, .. } = problem
   linear = problem.linear_predictors(descent.coefficients)
-  scores = List.filled_by(linear.size, at => likelihood.score(family, outcomes[at], linear[at]))
-  weights =
-    List.filled_by(linear.size, at => likelihood.curvature(family, outcomes[at], linear[at]))
+  scores =
+    List.filled_by(linear.size, at => likelihood.score(family, outcomes[at], sizes[at], linear[at]))
+  weights = List.filled_by(
+    linear.size,
+    at => likelihood.curvature(family, outcomes[at], sizes[at], linear[at]),
+  )
   gradient = columns.map(column => math.dot(column, scores))
   triangle = Triangle(columns, weights)
   change = triangle.solve(gradient)

@@ -6,6 +6,7 @@ fn line(family: Family, xs: [F64], outcomes: [F64]) -> Problem {
     family,
     columns: [List.filled(xs.size, 1.0), xs],
     outcomes,
+    sizes: List.filled(xs.size, 1.0),
     offsets: List.filled(xs.size, 0.0),
   }
 }
@@ -18,6 +19,15 @@ test "two groups get the ratio of their odds or their means" {
     (line(:poisson, groups, [0.0, 1.0, 5.0, 4.0, 6.0, 8.0]), 2.0, 3.0),
     (line(:gamma, groups, [1.0, 2.0, 9.0, 0.5, 1.0, 1.5]), 4.0, 0.25),
   )
+  coefficients = solve(problem, 100).coefficients
+  expect coefficients[0].exp().is_near(baseline, 1e-7)
+  expect coefficients[1].exp().is_near(ratio, 1e-7)
+}
+
+test "two totals get the ratio of their cases' odds or means" {
+  (family, baseline, ratio) =
+    each((Family.logistic, 0.25, 6.0), (Family.poisson, 0.2, 3.0), (Family.gamma, 0.2, 3.0))
+  problem = Problem { ..line(family, [0.0, 1.0], [2.0, 3.0]), sizes: [10.0, 5.0] }
   coefficients = solve(problem, 100).coefficients
   expect coefficients[0].exp().is_near(baseline, 1e-7)
   expect coefficients[1].exp().is_near(ratio, 1e-7)
@@ -82,6 +92,7 @@ test "the solver doesn't converge once rounding has made its triangle singular" 
     family: :poisson,
     columns: [[1.0, 1.0, 1.0, 1.0], [0.0, -1e16 - 5.0, -1.0, 2.0], [0.0, 1.0, -2.0, -1.0]],
     outcomes: [3.0, 1.0, 0.0, 0.0],
+    sizes: [1.0, 1.0, 1.0, 1.0],
     offsets: [0.0006, 0.4, 0.09, 0.05].map(exposure => exposure.ln()),
   }
 
