@@ -40,9 +40,9 @@ pub fn fit(
   max_steps: Size = solver.default_max_steps,
 ) -> Model fails InputError | Separation | NotConverged {
   claim (fails InputError.impossible_outcomes(_, _))
-    == (any outcome in outcomes { not is_possible(family, outcome) })
+    == (any at in 0..outcomes.size { not is_possible(family, outcomes, none, at) })
   claim if fails InputError.impossible_outcomes(_, rows) {
-    lists_impossible(rows, family, outcomes)
+    lists_impossible(rows, family, outcomes, none)
   }
 
   // Outcomes that are all on one side, or that one predictor separates, never get a Model.
@@ -51,7 +51,7 @@ pub fn fit(
   claim if is_same or is_split { fails }
 
   // The cause is named unless the data is bad, and is never given for any other data.
-  spec is_valid = are_valid_outcomes(family, outcomes)
+  spec is_valid = are_valid_outcomes(family, outcomes, none)
     and are_well_formed(predictors, outcomes.size)
     and are_valid_exposures(exposures, outcomes.size)
   claim (fails Separation.same_outcomes) == (is_valid and is_same)
@@ -78,6 +78,7 @@ pub fn fit(
   input.check_outcomes(family, outcomes)
   input.check_predictors(predictors, outcomes.size)
   offsets = input.checked_offsets(exposures, outcomes.size)
+  row_sizes = input.checked_sizes(none, outcomes.size)
 
   // This comes before the checks of the columns as a whole, so that they can't hide its names.
   separation.check_each_predictor(family, predictors, outcomes)
@@ -85,7 +86,7 @@ pub fn fit(
 
   scalings = predictors.map(predictor => Scaling(predictor))
   columns = design.independent_columns(predictors, scalings, outcomes.size)
-  problem = Problem { family, columns, outcomes, sizes: List.filled(outcomes.size, 1.0), offsets }
+  problem = Problem { family, columns, outcomes, sizes: row_sizes, offsets }
   combination.check_combinations(problem, scalings)
   descent = solver.solve(problem, max_steps)
   model.assemble(scalings, problem, descent)

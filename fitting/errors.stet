@@ -11,6 +11,8 @@ pub type InputError =
   | predictor_not_finite(Text, List<Int>)
   | wrong_exposure_length(Length)
   | impossible_exposures(List<Int>)
+  | wrong_size_length(Length)
+  | impossible_sizes(List<Int>)
   | redundant_predictor(Text)
   | too_few_rows(Int)
   | missing_predictor(Text)
@@ -31,6 +33,9 @@ InputError is Shown {
       :wrong_exposure_length(length) => "the exposures have {mismatch(length)}"
       :impossible_exposures(rows) =>
         "an exposure must be a finite number above 0, but isn't in {row_list(rows)}"
+      :wrong_size_length(length) => "the sizes have {mismatch(length)}"
+      :impossible_sizes(rows) =>
+        "a size must be a whole number, 1 or more, but isn't in {row_list(rows)}"
       :redundant_predictor(name) =>
         "the predictor '{name}' is constant, or a combination of the predictors before it"
       :too_few_rows(needed) => "this model needs at least {needed} rows"

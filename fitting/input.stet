@@ -1,42 +1,94 @@
 // Checks the caller's data, so that the rest of the package only sees numbers that make sense.
 
 import ./errors { InputError, Length }
-import ./family { Family }
+import ./family { Family, is_count }
 
 // A named column of numbers, with one value for each row.
 pub data Predictor { name: Text, values: List<F64> }
 
-// The outcomes that each family can produce, stated apart from the code that tests for them.
-pub spec fn is_possible(family: Family, outcome: F64) -> Bool {
+pub spec fn is_whole(value: F64) -> Bool {
+  0.0 <= value < F64.infinity() and value.floor() == value
+}
+
+pub spec fn is_valid_size(size: F64) -> Bool { is_whole(size) and size >= 1.0 }
+
+// The outcomes that each family can produce, stated apart from the code that tests for them. Only a
+// size that can be trusted limits a row's yeses.
+pub spec fn is_possible(family: Family, outcomes: [F64], sizes: [F64]?, at: Int) -> Bool {
+  outcome = outcomes.get(at) else return false
   match family {
-    :logistic => outcome == 0.0 or outcome == 1.0
-    :poisson => 0.0 <= outcome < F64.infinity() and outcome.floor() == outcome
+    :logistic => match sizes {
+      none => outcome == 0.0 or outcome == 1.0
+      some(given) => is_whole(outcome)
+        and if given.size == outcomes.size and is_valid_size(given[at]) { outcome <= given[at] }
+    }
+    :poisson => is_whole(outcome)
     :gamma => 0.0 < outcome < F64.infinity()
   }
 }
 
 // Whether `rows` has the number of every impossible outcome, in order, and nothing else.
-pub spec fn lists_impossible(rows: [Int], family: Family, outcomes: [F64]) -> Bool {
+pub spec fn lists_impossible(rows: [Int], family: Family, outcomes: [F64], sizes: [F64]?) -> Bool {
   (every row in rows {
-    1 <= row <= outcomes.size and not is_possible(family, outcomes[row - 1])
+    1 <= row <= outcomes.size and not is_possible(family, outcomes, sizes, row - 1)
   })
-    and (every at, outcome in outcomes { is_possible(family, outcome) or rows.has(at + 1) })
+    and (every at in 0..outcomes.size {
+      is_possible(family, outcomes, sizes, at) or rows.has(at + 1)
+    })
     and (every at in 1..rows.size { rows[at - 1] < rows[at] })
 }
 
-pub spec fn are_valid_outcomes(family: Family, outcomes: [F64]) -> Bool {
-  outcomes.size > 0 and every outcome in outcomes { is_possible(family, outcome) }
+pub spec fn are_valid_outcomes(family: Family, outcomes: [F64], sizes: [F64]?) -> Bool {
+  outcomes.size > 0 and every at in 0..outcomes.size { is_possible(family, outcomes, sizes, at) }
 }
 
-pub fn check_outcomes(family: Family, outcomes: [F64]) {
-  claim succeeds == are_valid_outcomes(family, outcomes)
+pub fn check_outcomes(family: Family, outcomes: [F64], sizes: [F64]? = none) {
+  claim succeeds == are_valid_outcomes(family, outcomes, sizes)
   claim if fails InputError.impossible_outcomes(_, rows) {
-    lists_impossible(rows, family, outcomes)
+    lists_impossible(rows, family, outcomes, sizes)
   }
 
   if outcomes.is_empty() { fail InputError.no_rows }
-  rows = rows_where(outcomes, outcome => not family.allows(outcome))
+  rows = rows_where(outcomes.size, at => {
+    not family.allows(outcomes[at], most_cases(sizes, outcomes.size, at))
+  })
+
   if not rows.is_empty() { fail InputError.impossible_outcomes(family, rows) }
+}
+
+// Outcomes are checked before sizes, and a bad size mustn't get its row's outcome blamed.
+fn most_cases(sizes: [F64]?, row_count: Size, at: Int) -> F64 {
+  given = sizes else return 1.0
+  if given.size == row_count and is_size(given[at]) { given[at] } else { F64.infinity() }
+}
+
+fn is_size(value: F64) -> Bool { is_count(value) and value >= 1.0 }
+
+pub spec fn are_valid_sizes(sizes: [F64]?, row_count: Int) -> Bool {
+  given = sizes else return true
+  given.size == row_count and every size in given { is_valid_size(size) }
+}
+
+// How many cases the row stands for.
+pub spec fn size_of(sizes: [F64]?, at: Int) -> F64 { sizes?.get(at) else 1.0 }
+
+pub spec fn are_sizes_of(each_size: [F64], sizes: [F64]?, row_count: Int) -> Bool {
+  each_size.size == row_count and every at, size in each_size { size == size_of(sizes, at) }
+}
+
+// Returns each row's size, which is 1 if there are no sizes.
+pub fn checked_sizes(sizes: [F64]?, row_count: Size) -> List<F64> {
+  claim succeeds == are_valid_sizes(sizes, row_count)
+  claim if succeeds { are_sizes_of(result, sizes, row_count) }
+
+  given = sizes else return List.filled(row_count, 1.0)
+  if given.size != row_count {
+    fail InputError.wrong_size_length(Length { expected: row_count, found: given.size })
+  }
+
+  rows = rows_where(row_count, at => not is_size(given[at]))
+  if not rows.is_empty() { fail InputError.impossible_sizes(rows) }
+  given
 }
 
 // Whether each predictor has its own name, and a finite value for each row.
@@ -62,7 +114,10 @@ pub fn check_predictors(predictors: [Predictor], row_count: Size) {
     }
 
     if not values.all(value => value.is_finite()) {
-      fail InputError.predictor_not_finite(name, rows_where(values, value => not value.is_finite()))
+      fail InputError.predictor_not_finite(
+        name,
+        rows_where(row_count, row => not values[row].is_finite()),
+      )
     }
   }
 }
@@ -96,16 +151,16 @@ pub fn checked_offsets(exposures: [F64]?, row_count: Size) -> List<F64> {
     fail InputError.wrong_exposure_length(Length { expected: row_count, found: given.size })
   }
 
-  rows = rows_where(given, exposure => not (exposure.is_finite() and exposure > 0.0))
+  rows = rows_where(row_count, at => not (given[at].is_finite() and given[at] > 0.0))
   if not rows.is_empty() { fail InputError.impossible_exposures(rows) }
   given.map(exposure => exposure.ln())
 }
 
-// Returns the numbers, counting from 1, of the rows whose value matches.
-fn rows_where(values: [F64], matches: pure fn(F64) -> Bool) -> List<Int> {
+// Returns the numbers, counting from 1, of the rows that match. `matches` is given an index.
+fn rows_where(row_count: Size, matches: pure fn(Int) -> Bool) -> List<Int> {
   var rows = List<Int>()
-  for at, value in values {
-    if matches(value) { rows.push(at + 1) }
+  for at in 0..row_count {
+    if matches(at) { rows.push(at + 1) }
   }
 
   rows

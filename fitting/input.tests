@@ -16,6 +16,33 @@ test "outcomes at the edge of what's possible are accepted" {
 
 expect check_outcomes(:poisson, []) fails :no_rows
 
+test "a number of yeses is whole, and from 0 to its row's size" {
+  yeses = [0.0, 7.0, 10.0, 11.0, 2.5, -1.0, nan, infinity]
+  expect check_outcomes(:logistic, yeses, [10.0; 8]) fails :impossible_outcomes(:logistic, [
+    4, 5, 6, 7, 8,
+  ])
+  expect check_outcomes(each(Family.poisson, Family.gamma), [11.0], [10.0]) succeeds
+}
+
+test "yeses have no upper limit where a size is bad, or the sizes have the wrong length" {
+  sizes = each<List<F64>>([], [1.0], [1.0, 1.0, 1.0], [0.0, 1.5], [nan, -3.0], [infinity, 0.0])
+  expect check_outcomes(:logistic, [7.0, 1e300], sizes) succeeds
+  expect check_outcomes(
+    :logistic,
+    [7.0, each(2.5, -1.0, nan, infinity)],
+    sizes,
+  ) fails :impossible_outcomes(:logistic, [2])
+}
+
+test "a size is a whole number, 1 or more, and there's one for each row" {
+  expect checked_sizes(none, 2) == [1.0, 1.0]
+  expect checked_sizes([1.0, F64.max_value()], 2) == [1.0, F64.max_value()]
+  expect checked_sizes([], 2) fails :wrong_size_length(Length { expected: 2, found: 0 })
+  expect checked_sizes([0.0, 1.0, 1.5, -2.0, nan, infinity], 6) fails :impossible_sizes([
+    1, 3, 4, 5, 6,
+  ])
+}
+
 test "a predictor needs its own name, and a finite value for each row" {
   age = Predictor { name: "age", values: [30.0, 40.0, 50.0] }
   dose = Predictor { name: "dose", values: [nan, 1.0, -infinity] }
@@ -40,7 +67,7 @@ test "exposures become offsets, and have to be above 0" {
 
 test "a message names the rows, and counts those past the tenth" {
   expect "{InputError.impossible_outcomes(:logistic, [4])}"
-    == "a logistic outcome must be 0 or 1, but isn't in row 4"
+    == "a logistic outcome must be a whole number from 0 to its row's size (1 by default), but isn't in row 4"
   expect "{InputError.predictor_not_finite("age", List.filled_by(12, at => at + 1))}"
     == "the predictor 'age' isn't a finite number in rows 1, 2, 3, 4, 5, 6, 7, 8, 9, 10 and 2 more"
   expect "{InputError.wrong_exposure_length(Length { expected: 3, found: 1 })}"

@@ -101,7 +101,8 @@ pub fn loses_by_rising(family: Family, outcome: F64) -> Bool {
 // Fails if the intercept, or any one predictor, separates the outcomes. This only compares numbers,
 // so rounding plays no part in it.
 pub fn check_each_predictor(family: Family, predictors: [Predictor], outcomes: [F64]) {
-  proved require are_valid_outcomes(family, outcomes), are_well_formed(predictors, outcomes.size)
+  proved require are_valid_outcomes(family, outcomes, none),
+    are_well_formed(predictors, outcomes.size)
 
   claim (fails Separation.same_outcomes) == is_one_sided(family, outcomes)
   claim (fails Separation.separated_by(_))
@@ -127,7 +128,7 @@ pub fn check_each_predictor(family: Family, predictors: [Predictor], outcomes: [
 // Whether some threshold has the rows that can't fall on one side, and those that can't rise on the
 // other. Rows at the threshold stay where they are, so they may be of either kind.
 fn separates(family: Family, values: [F64], outcomes: [F64]) -> Bool {
-  claim if are_valid_outcomes(family, outcomes)
+  claim if are_valid_outcomes(family, outcomes, none)
       and not is_one_sided(family, outcomes)
       and values.size == outcomes.size
       and (every value in values { value.is_finite() }) {

@@ -9,6 +9,8 @@ test input_message {
   :repeated_name("age")                  => "the predictor 'age' is given more than once"
   :wrong_predictor_length("age", Length { expected: 1, found: 2 }) => "the predictor 'age' has 2 values for 1 row"
   :impossible_exposures([3])             => "an exposure must be a finite number above 0, but isn't in row 3"
+  :wrong_size_length(Length { expected: 3, found: 2 }) => "the sizes have 2 values for 3 rows"
+  :impossible_sizes([3, 5])              => "a size must be a whole number, 1 or more, but isn't in rows 3, 5"
   :redundant_predictor("age")            => "the predictor 'age' is constant, or a combination of the predictors before it"
   :too_few_rows(3)                       => "this model needs at least 3 rows"
   :missing_predictor("age")              => "the model needs values for the predictor 'age'"
