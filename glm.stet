@@ -7,7 +7,8 @@ import ./fitting/design { Scaling }
 import ./fitting/errors
 import ./fitting/family as families
 import ./fitting/input {
-  are_valid_exposures, are_valid_outcomes, are_well_formed, is_possible, lists_impossible,
+  are_valid_exposures, are_valid_outcomes, are_valid_sizes, are_well_formed, is_possible,
+  lists_impossible,
 }
 import ./fitting/model
 import ./fitting/separation { is_one_sided, lists_splitters, splits }
@@ -31,6 +32,9 @@ pub type StopReason = solver.StopReason
 // Fits a model with an intercept and a coefficient for each predictor. A row's exposure, such as
 // the hours that it was observed for, multiplies its mean, or its odds in a logistic model.
 //
+// A row's size is how many cases it stands for, each with the row's predictors and exposure. Its
+// outcome is then their total, and never their average. With no sizes, each row is one case.
+//
 // A Model is only returned for a fit that converged.
 pub fn fit(
   family: Family,
@@ -38,26 +42,28 @@ pub fn fit(
   outcomes: [F64],
   exposures: [F64]? = none,
   max_steps: Size = solver.default_max_steps,
+  sizes: [F64]? = none,
 ) -> Model fails InputError | Separation | NotConverged {
   claim (fails InputError.impossible_outcomes(_, _))
-    == (any at in 0..outcomes.size { not is_possible(family, outcomes, none, at) })
+    == (any at in 0..outcomes.size { not is_possible(family, outcomes, sizes, at) })
   claim if fails InputError.impossible_outcomes(_, rows) {
-    lists_impossible(rows, family, outcomes, none)
+    lists_impossible(rows, family, outcomes, sizes)
   }
 
   // Outcomes that are all on one side, or that one predictor separates, never get a Model.
-  spec is_same = is_one_sided(family, outcomes)
-  spec is_split = any predictor in predictors { splits(family, predictor.values, outcomes) }
+  spec is_same = is_one_sided(family, outcomes, sizes)
+  spec is_split = any predictor in predictors { splits(family, predictor.values, outcomes, sizes) }
   claim if is_same or is_split { fails }
 
   // The cause is named unless the data is bad, and is never given for any other data.
-  spec is_valid = are_valid_outcomes(family, outcomes, none)
+  spec is_valid = are_valid_outcomes(family, outcomes, sizes)
     and are_well_formed(predictors, outcomes.size)
     and are_valid_exposures(exposures, outcomes.size)
+    and are_valid_sizes(sizes, outcomes.size)
   claim (fails Separation.same_outcomes) == (is_valid and is_same)
   claim (fails Separation.separated_by(_)) == (is_valid and is_split and not is_same)
   claim if fails Separation.separated_by(names) {
-    lists_splitters(names, family, predictors, outcomes)
+    lists_splitters(names, family, predictors, outcomes, sizes)
   }
 
   // Bad data never gets a Model, and good data is only called bad if a predictor is redundant.
@@ -69,19 +75,19 @@ pub fn fit(
 
   // A model's deviance is that of its own coefficients, on the very rows that it was given.
   claim if succeeds {
-    result.is_measured_on(family, predictors, outcomes, exposures)
+    result.is_measured_on(family, predictors, outcomes, exposures, sizes)
   }
 
   // A fit that's cut short hadn't made things worse either.
   claim if fails NotConverged { deviances, .. } { deviances.size > 0 and never_rises(deviances) }
 
-  input.check_outcomes(family, outcomes)
+  input.check_outcomes(family, outcomes, sizes)
   input.check_predictors(predictors, outcomes.size)
   offsets = input.checked_offsets(exposures, outcomes.size)
-  row_sizes = input.checked_sizes(none, outcomes.size)
+  row_sizes = input.checked_sizes(sizes, outcomes.size)
 
   // This comes before the checks of the columns as a whole, so that they can't hide its names.
-  separation.check_each_predictor(family, predictors, outcomes)
+  separation.check_each_predictor(family, predictors, outcomes, row_sizes)
   input.check_row_count(family, predictors.size, outcomes.size)
 
   scalings = predictors.map(predictor => Scaling(predictor))

@@ -26,11 +26,11 @@ const walls_per_column = 100
 
 // Fails if some predictors separate the outcomes, and names a set from which none can be left out.
 pub fn check_combinations(problem: Problem, scalings: [Scaling]) {
-  Problem { family, outcomes, .. } = problem
-  if scalings.size < 2 or outcomes.all(outcome => pull(family, outcome) == 0.0) { return }
+  Problem { family, outcomes, sizes, .. } = problem
+  pulls = List.filled_by(outcomes.size, at => pull(family, outcomes[at], sizes[at]))
+  if scalings.size < 2 or pulls.all(each => each == 0.0) { return }
 
   columns = balanced(problem.columns)
-  pulls = outcomes.map(outcome => pull(family, outcome))
   direction = separating_direction(columns, pulls) else return
   needed = needed_columns(columns, pulls, direction)
   fail Separation.separated_by_combination(needed.map(column => scalings[column - 1].name))
@@ -106,8 +106,8 @@ fn surely_needed(columns: [Column], pulls: [F64], direction: [F64]) -> List<Int>
 }
 
 // 1 if the row gains from a higher linear predictor without end, -1 if from a lower one, or else 0.
-fn pull(family: Family, outcome: F64) -> F64 {
-  if not loses_by_rising(family, outcome) {
+fn pull(family: Family, outcome: F64, size: F64) -> F64 {
+  if not loses_by_rising(family, outcome, size) {
     1.0
   } else if loses_by_falling(outcome) {
     0.0

@@ -36,7 +36,7 @@ pub fn Model.estimates(self, level: Level = 0.95) -> List<Estimate> {
   })
 }
 
-// The odds, the rate or the mean when every predictor is 0 and the exposure is 1.
+// One case's odds, rate or mean when every predictor is 0 and the exposure is 1.
 pub fn Model.baseline(self, level: Level = 0.95) -> Interval {
   origin = @origin()
   margin = @reference().critical_value(level) * @standard_error(origin)

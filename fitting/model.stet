@@ -7,7 +7,7 @@ import ./design { Scaling, are_columns_of }
 import ./distributions { Reference }
 import ./errors { InputError }
 import ./family { Family }
-import ./input { Predictor, are_offsets_of, are_valid_exposures }
+import ./input { Predictor, are_offsets_of, are_sizes_of, are_valid_exposures }
 import ./least_squares { Column, Triangle, axis, combine }
 import ./likelihood
 import ./solver { Descent, NotConverged, Problem, default_max_steps, never_rises }
@@ -15,13 +15,14 @@ import ./solver { Descent, NotConverged, Problem, default_max_steps, never_rises
 part deviance_tests, estimates, overdispersion, predictions, summary
 
 // `information` gives the coefficients' variances for a dispersion of 1, and `pearson` is the sum
-// of the squared Pearson residuals.
+// of the squared Pearson residuals. `case_count` is the sum of the rows' sizes.
 pub type Model {
   scalings: List<Scaling>,
   problem: Problem,
   descent: Descent,
   information: Triangle,
   pearson: F64,
+  case_count: F64,
 }
   claim @descent.is_measured_on(@problem), @descent.is_sound()
 
@@ -32,9 +33,11 @@ pub spec fn Model.is_measured_on(
   predictors: [Predictor],
   outcomes: [F64],
   exposures: [F64]?,
+  sizes: [F64]?,
 ) -> Bool {
   @problem.family == family
     and identical(@problem.outcomes, outcomes)
+    and are_sizes_of(@problem.sizes, sizes, outcomes.size)
     and are_offsets_of(@problem.offsets, exposures, outcomes.size)
     and are_columns_of(@problem.columns, predictors, @scalings, outcomes.size)
     and identical(@deviance(), @problem.deviance(@descent.coefficients))
@@ -56,7 +59,8 @@ pub fn assemble(
     likelihood.pearson(family, outcomes[at], sizes[at], linears[at])
   }))
 
-  Model { scalings, problem, descent, information, pearson }
+  case_count = math.sum(sizes)
+  Model { scalings, problem, descent, information, pearson, case_count }
 }
 
 pub fn Model.family(self) -> Family { @problem.family }
@@ -76,7 +80,7 @@ pub fn Model.coefficients(self) -> List<F64> {
 // The row of the fitted columns at which every predictor is 0.
 fn Model.origin(self) -> List<F64> { [1.0] + @scalings.map(scaling => scaling.apply(0.0)) }
 
-// The misfit that's left. It's 0 for a model that predicts every row exactly.
+// The misfit that's left. It's 0 for a model that predicts every row's total exactly.
 pub fn Model.deviance(self) -> F64 { @descent.deviance() }
 
 // The deviance of the best model that has the same exposures and no predictors.
@@ -99,8 +103,8 @@ pub fn Model.deviances(self) -> [F64] {
 pub fn Model.residual_degrees(self) -> Int { @problem.outcomes.size - @problem.columns.size }
 
 // How many times as much the outcomes vary as a dispersion of 1 would allow, by Pearson's
-// statistic. For a gamma model it's the squared coefficient of variation. It's none if no degrees
-// are left.
+// statistic. For a gamma model it's one case's squared coefficient of variation. It's none if no
+// degrees are left.
 pub fn Model.dispersion(self) -> F64? {
   if @residual_degrees() > 0 { @pearson / F64(@residual_degrees()) } else { none }
 }
@@ -115,7 +119,7 @@ fn Model.assumed_dispersion(self) -> F64 {
 
   // An exact fit leaves only rounding error, which mustn't pass for an effect even if all of it
   // lines up with a predictor.
-  max(found, F64(@problem.outcomes.size) * log_rounding * log_rounding)
+  max(found, @case_count * log_rounding * log_rounding)
 }
 
 fn Model.reference(self) -> Reference {

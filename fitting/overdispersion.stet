@@ -44,7 +44,7 @@ fn Model.count_variation(self) -> Overdispersion {
   var pearson = 0.0, excess = 0.0, degrees = 0.0, skew = 0.0
   for row, linear in @problem.linear_predictors(@descent.coefficients) {
     count = @problem.outcomes[row]
-    mean = max(linear.exp(), F64.smallest_normal())
+    mean = max(@problem.sizes[row] * linear.exp(), F64.smallest_normal())
     square = (count - mean) * (count - mean)
     leverage = @leverage(row, mean)
     share = min(mean, 1.0)

@@ -2,8 +2,8 @@
 
 part of model
 
-// Each row's probability of a yes, expected count or mean, with an interval. The interval is for
-// that average, and a single outcome varies more.
+// The probability of a yes, expected count or mean for one case in each row, with an interval. The
+// interval is for that average, and a single outcome varies more.
 //
 // Predictors are matched by name, and any that the model doesn't have are ignored. With no
 // exposures, each row's is 1. With no predictors either, there's one row.

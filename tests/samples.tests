@@ -7,9 +7,12 @@ pub data Sample {
   predictors: List<Predictor>,
   outcomes: List<F64>,
   exposures: List<F64>? = none,
+  sizes: List<F64>? = none,
 }
 
-pub fn Sample.fit(self) -> Model { glm.fit(@family, @predictors, @outcomes, @exposures) }
+pub fn Sample.fit(self) -> Model {
+  glm.fit(@family, @predictors, @outcomes, @exposures, sizes: @sizes)
+}
 
 // The same rows with exposures of 1, 2, 3, 4, 1 and so on, which no intercept can make up for.
 pub fn Sample.uneven(self) -> Sample {
@@ -34,6 +37,17 @@ pub fn agree(found: [F64], expected: [F64], tolerance: F64 = 1e-7) -> Bool {
 
   true
 }
+
+// A table with one predictor, named x.
+pub fn table_of(family: Family, xs: [Int], totals: [Int], sizes: [Int]) -> Sample {
+  Sample { family, predictors: [column("x", xs)], outcomes: floats(totals), sizes: floats(sizes) }
+}
+
+// The numbers to four decimal places.
+pub fn rounded(values: [F64]) -> Text { values.map(value => value.to_fixed(4)).join(" ") }
+
+// Deaths out of 20 at each of four doses.
+pub fn doses() -> Sample { table_of(:logistic, [1, 2, 3, 4], [2, 9, 13, 19], [20; 4]) }
 
 // Hours of study, and whether the student passed.
 pub fn exams() -> Sample {
