@@ -8,7 +8,12 @@ import glm { Family, Separation }
 import ./samples { column, floats }
 
 // Small whole numbers, so that ties are common.
-data Grid { family: Family, columns: List<List<Int>>, outcomes: List<Int> }
+data Grid {
+  family: Family,
+  columns: List<List<Int>>,
+  outcomes: List<Int>,
+  sizes: List<Int>? = none,
+}
 
 fn random_grid(edit rng: random.Rng, family: Family) -> Grid {
   extra_rows = rng.below(6)
@@ -43,7 +48,9 @@ fn dot(a: [Int], b: [Int]) -> Int { List.filled_by(a.size, at => a[at] * b[at]).
 fn Grid.only_gains(self, moves: [Int]) -> Bool {
   for row, moved in moves {
     if moved < 0 and @outcomes[row] > 0 { return false }
-    if moved > 0 and (@outcomes[row] == 0 or @family == :poisson) { return false }
+    if moved > 0 and (@outcomes[row] < (@sizes?.get(row) else 1) or @family == :poisson) {
+      return false
+    }
   }
 
   moves.any(moved => moved != 0)
@@ -81,7 +88,7 @@ fn names(chosen: [Int]) -> List<Text> { chosen.map(at => "x{at}") }
 
 fn Grid.fit(self) -> glm.Model {
   predictors = List.filled_by(3, at => column("x{at}", @columns[at]))
-  glm.fit(@family, predictors, floats(@outcomes))
+  glm.fit(@family, predictors, floats(@outcomes), sizes: @sizes.map(sizes => floats(sizes)))
 }
 
 test "the names are enough to separate the outcomes, and none can be left out" (seed: u32) {
@@ -89,6 +96,23 @@ test "the names are enough to separate the outcomes, and none can be left out" (
   var rng = random.new(seed)
   for _ in 0..5 {
     grid = random_grid(edit rng, family)
+    causes = grid.causes()
+    if causes.is_empty() {
+      expect grid.fit() succeeds
+    } else {
+      expect grid.fit() fails Separation(cause) and causes.has(cause)
+    }
+  }
+}
+
+test "a table's names are those that its cases need, whatever its sizes" (seed: u32) {
+  var rng = random.new(seed)
+  most_cases = each(4, 1000)
+  for _ in 0..5 {
+    var grid = random_grid(edit rng, :logistic)
+    sizes = grid.outcomes.map(_ => 1 + rng.below(most_cases))
+    grid.outcomes = sizes.map(size => [0, size, rng.below(size + 1)][rng.below(3)])
+    grid.sizes = sizes
     causes = grid.causes()
     if causes.is_empty() {
       expect grid.fit() succeeds
