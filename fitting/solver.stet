@@ -137,7 +137,8 @@ fn descend(problem: Problem, start: [F64], max_steps: Size) -> Descent {
       return descent
     }
 
-    if not descent.step_or_shorten(problem, step.change) { fail descent.stopped(:precision) }
+    change = within_reach(problem, descent.coefficients, step.change)
+    if not descent.step_or_shorten(problem, change) { fail descent.stopped(:precision) }
   }
 
   is_stuck = descent.deviances.last_items(2) is [before, after] and before == after
@@ -171,6 +172,24 @@ fn next_step(problem: Problem, descent: Descent) -> Step? {
     and is_short(columns, change, linear)
     and is_trustworthy(columns, scores, linear, triangle)
   Step { change, is_last }
+}
+
+// In a table of yeses, the large rows can gain enough to pay for a step that throws a small row far
+// to the wrong side. Its weight would vanish there, and no later step could bring it back. So this
+// shortens the step until no row moves against one of its cases by over |log odds| + 2.
+fn within_reach(problem: Problem, coefficients: [F64], change: [F64]) -> List<F64> {
+  Problem { family, columns, outcomes, sizes, .. } = problem
+  if family != :logistic or sizes.all(size => size == 1.0) { return change }
+
+  linear = problem.linear_predictors(coefficients)
+  var fraction = 1.0
+  for at, moved in combine(columns, change, List.filled(linear.size, 0.0)) {
+    loses = if moved > 0.0 { outcomes[at] < sizes[at] } else { outcomes[at] > 0.0 }
+    reach = linear[at].abs() + 2.0
+    if loses and moved.abs() > reach { fraction = min(fraction, reach / moved.abs()) }
+  }
+
+  change.map(each => fraction * each)
 }
 
 // How far rounding may have moved the deviance, in its own sum and in the linear predictors. A gain
