@@ -36,11 +36,18 @@ pub fn Model.test_without(self, names: [Str], max_steps: Size = default_max_step
   @test_drop(max(smaller.deviance() - @deviance(), 0.0), degrees)
 }
 
-// Tests a Poisson model against one that fits every row exactly, so a small p-value means a poor
-// fit. It's only reliable if most expected counts are 5 or more. It's none if no degrees are left,
-// and for the other families, whose deviance doesn't follow chi-square.
+// Tests the model against one that fits every row exactly, so a small p-value means a poor fit.
+// It's only reliable if most rows expect 5 or more events, or 5 or more of both yeses and noes.
+// It's none if no degrees are left, for a gamma model, and for a logistic one that has a row of
+// size 1, since their deviance doesn't follow chi-square.
 pub fn Model.test_goodness_of_fit(self) -> DevianceTest? {
-  if @family() != :poisson or @residual_degrees() == 0 { return none }
+  follows_chi_square = match @family() {
+    :logistic => @problem.sizes.all(size => size >= 2.0)
+    :poisson => true
+    :gamma => false
+  }
+
+  if not follows_chi_square or @residual_degrees() == 0 { return none }
   @test_drop(@deviance(), @residual_degrees())
 }
 

@@ -1,6 +1,6 @@
 import glm { DevianceTest }
 
-import ./samples { agree, clotting, column, doctors, exams, floats }
+import ./samples { agree, clotting, column, doctors, doses, exams, floats, rounded, table_of }
 
 fn matches(found: DevianceTest, drop: F64, degrees: Int, p_value: F64) -> Bool {
   found.degrees == degrees and agree([found.drop, found.p_value], [drop, p_value], 1e-6)
@@ -40,9 +40,19 @@ test "a predictor that adds nothing, or none at all, has a p-value of 1" {
   expect glm.fit(:poisson, [], counts).test_against_null().p_value == 1.0
 }
 
-test "goodness of fit is tested for counts only, and only if degrees are left" {
+test "goodness of fit is tested for counts if degrees are left, and not for single answers or amounts" {
   expect doctors().fit().test_goodness_of_fit() is some(found)
     and matches(found, 69.1820803831, 7, 2.16135399203e-12)
   expect each(exams(), clotting()).fit().test_goodness_of_fit() is none
   expect glm.fit(:poisson, [], [3.0]).test_goodness_of_fit() is none
+}
+
+test "goodness of fit is tested for yeses if every size is 2 or more" {
+  expect doses().fit().test_goodness_of_fit() is some(found)
+    and found.degrees == 2
+    and rounded([found.drop, found.p_value]) == "1.3552 0.5078"
+
+  (family, size) = (each(glm.Family.all), each(1, 2))
+  tested = table_of(family, [1, 2, 3], [1, 9, 13], [size, 20, 20]).fit().test_goodness_of_fit()
+  expect (tested is not none) == (family == :poisson or (family == :logistic and size == 2))
 }
