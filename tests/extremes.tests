@@ -32,14 +32,22 @@ fn random_outcome(edit rng: random.Rng, family: Family) -> F64 {
 fn is_ordered(interval: Interval) -> Bool { 0.0 <= interval.low <= interval.value <= interval.high }
 
 test "extreme data never panics, or gets an impossible number" (seed: u32) {
-  family = each(Family.all)
+  (family, is_table) = (each(Family.all), each(false, true))
   var rng = random.new(seed)
   for _ in 0..20 {
     (count, row_count) = (rng.below(4), 1 + rng.below(10))
     predictors = random_predictors(edit rng, count, row_count)
-    outcomes = List.filled_by(row_count, _ => random_outcome(edit rng, family))
+    var outcomes = List.filled_by(row_count, _ => random_outcome(edit rng, family))
     exposures = List.filled_by(row_count, _ => positive(edit rng))
-    model = glm.fit(family, predictors, outcomes, exposures) catch _ { continue }
+    var cases = List.filled(row_count, 1.0)
+    if is_table {
+      for row, edit size in cases {
+        size = positive(edit rng).ceil()
+        if family == :logistic { outcomes[row] *= min(positive(edit rng).ceil(), size) }
+      }
+    }
+
+    model = glm.fit(family, predictors, outcomes, exposures, sizes: cases) catch _ { continue }
 
     expect model.deviance() >= 0.0
     expect model.coefficients().all(coefficient => not coefficient.is_nan())

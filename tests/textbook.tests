@@ -6,7 +6,7 @@ import random
 
 import glm { Family, Interval, Predictor }
 
-import ./samples { Sample, agree }
+import ./samples { Sample, agree, floats }
 
 // Predictors on very different scales, unequal exposures, and outcomes that depend on both.
 fn random_sample(edit rng: random.Rng, family: Family, row_count: Size) -> Sample {
@@ -30,6 +30,13 @@ fn random_sample(edit rng: random.Rng, family: Family, row_count: Size) -> Sampl
   Sample { family, predictors, outcomes, exposures }
 }
 
+// The same rows as a table. Each keeps its outcome as one case, and gains up to 19 more.
+fn with_sizes(edit rng: random.Rng, sample: Sample) -> Sample {
+  sizes = sample.outcomes.map(_ => 1 + rng.below(20))
+  totals = List.filled_by(sizes.size, row => sample.outcomes[row] + F64(rng.below(sizes[row])))
+  Sample { ..sample, outcomes: totals, sizes: floats(sizes) }
+}
+
 fn mean_of(family: Family, linear: F64) -> F64 {
   if family == :logistic { 1.0 / (1.0 + (-linear).exp()) } else { linear.exp() }
 }
@@ -42,9 +49,14 @@ fn variance_of(family: Family, mean: F64) -> F64 {
   }
 }
 
+fn log_ratio_term(share: F64, expected: F64) -> F64 {
+  if share == 0.0 { 0.0 } else { share * (share / expected).ln() }
+}
+
+// `outcome` is the average of the row's cases, and this is the deviance for each of them.
 fn deviance_of(family: Family, outcome: F64, mean: F64) -> F64 {
   2.0 * match family {
-    :logistic => -(if outcome == 1.0 { mean } else { 1.0 - mean }).ln()
+    :logistic => log_ratio_term(outcome, mean) + log_ratio_term(1.0 - outcome, 1.0 - mean)
     :poisson => if outcome == 0.0 { mean } else { outcome * (outcome / mean).ln() - outcome + mean }
     :gamma => outcome / mean - 1.0 - (outcome / mean).ln()
   }
@@ -81,13 +93,18 @@ fn textbook(sample: Sample, coefficients: [F64]) -> Textbook {
   rows = List.filled_by(count, row => [1.0] + predictors.map(each => each.values[row]))
   linears = List.filled_by(count, row => math.dot(rows[row], coefficients) + exposures[row].ln())
   means = linears.map(linear => mean_of(family, linear))
+  sizes = sample.sizes else List.filled(count, 1.0)
 
-  deviance = math.sum_of_pairs(outcomes, means, (y, mean) => deviance_of(family, y, mean))
-  pearson =
-    math.sum_of_pairs(outcomes, means, (y, mean) => (y - mean).powi(2) / variance_of(family, mean))
+  var deviance = 0.0, pearson = 0.0
+  for row, mean in means {
+    (total, cases) = (outcomes[row], sizes[row])
+    deviance += cases * deviance_of(family, total / cases, mean)
+    pearson += (total - cases * mean).powi(2) / (cases * variance_of(family, mean))
+  }
+
   dispersion = pearson / F64(count - size)
-  weights = means.map(mean => {
-    if family == :gamma { 1.0 / dispersion } else { variance_of(family, mean) }
+  weights = List.filled_by(count, row => {
+    sizes[row] * if family == :gamma { 1.0 / dispersion } else { variance_of(family, means[row]) }
   })
 
   information = List.filled_by(size, i => List.filled_by(size, j => {
@@ -113,7 +130,8 @@ test "a model reports what the textbook works out from its coefficients" (seed: 
     (100, [1.29024990389, 1.29034020238, 1.29043239531, 1.29052654292]),
     (300, [1.28439889246, 1.2844085012, 1.28441817502, 1.28442791457]),
   )
-  sample = random_sample(edit rng, family, row_count)
+  var sample = random_sample(edit rng, family, row_count)
+  if each(false, true) { sample = with_sizes(edit rng, sample) }
   model = sample.fit()
   coefficients = model.coefficients()
   expected = textbook(sample, coefficients)
