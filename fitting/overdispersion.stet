@@ -1,47 +1,83 @@
-// The warning that counts vary more than a Poisson model allows.
+// The warning that counts, or the yeses in a table's rows, vary more than the model allows.
 
 part of model
 
-// The counts have `dispersion` times the variance that the model assumes, so its intervals are too
-// narrow by about the square root of that, and its p-values are too small. That's the model's own
-// `dispersion()`, except that a row which expects less than one event counts as that much of a row.
-// `p_value` is roughly the chance that true Poisson counts would vary as much.
-pub data Overdispersion { dispersion: F64, p_value: F64 }
+// The outcomes have `dispersion` times the variance that the model assumes, so its intervals are
+// too narrow by about the square root of that, and its p-values are too small. That's the model's
+// own `dispersion()`, except that rows which can hardly show how outcomes vary count for less.
+// `p_value` is roughly the chance of so much variation if the model were true.
+pub data Overdispersion { dispersion: F64, p_value: F64, family: Family = :poisson }
 
 Overdispersion is Shown {
   fn text(self) -> Text {
-    "the counts vary {@dispersion.to_fixed(2)} times as much as a Poisson model allows, "
-      + "so its intervals are too narrow and its p-values too small"
+    times = "{@dispersion.to_fixed(2)} times as much as a"
+    cause = if @family == :logistic {
+      "the yeses vary between rows {times} logistic model allows"
+    } else {
+      "the counts vary {times} Poisson model allows"
+    }
+
+    "{cause}, so its intervals are too narrow and its p-values too small"
   }
 }
 
 const warning_level = 0.05
 
-// Returns a warning if a Poisson model's counts vary more than chance explains. The other families
-// have none: a yes or a no has no room to vary more, and a gamma model estimates its own
-// dispersion.
+// Returns a warning if counts, or the yeses in a table's rows, vary more than chance explains. A
+// single yes or no has no room to vary more, and a gamma model estimates its own dispersion.
 pub fn Model.overdispersion(self) -> Overdispersion? {
-  // Nobody is told that counts vary too much when they vary less than the model allows.
+  // Nobody is told that outcomes vary too much when they vary less than the model allows.
   claim if result is some(warning) {
-    @family() == :poisson
+    (@family() == :poisson or (@family() == :logistic and @has_groups()))
+      and warning.family == @family()
       and @residual_degrees() > 0
       and warning.dispersion > 1.0
       and warning.p_value < 0.05
   }
 
-  if @family() != :poisson or @residual_degrees() <= 0 { return none }
-  found = @count_variation()
+  if @residual_degrees() <= 0 { return none }
+  found = match @family() {
+    :poisson => @count_variation()
+    :logistic if @has_groups() => try @yes_variation()
+    :logistic | :gamma => return none
+  }
+
   if found.dispersion > 1.0 and found.p_value < warning_level { found } else { none }
 }
 
-// Farrington's (1996) form of Pearson's test. For rare events, Pearson's own statistic varies far
-// more than chi-square, and would warn about many models that are right.
+fn Model.has_groups(self) -> Bool { @problem.sizes.any(size => size >= 2.0) }
+
+// The sums for Farrington's (1996) form of Pearson's test. For rare events, Pearson's own statistic
+// varies far more than chi-square, and would warn about many models that are right.
 //
-// A row that expects almost no events can hardly show how counts vary, and many such rows would
+// A row that expects almost no events can hardly show how outcomes vary, and many such rows would
 // drown the others. So each row's term is weighted, to give it only its share of a row's variance.
 // If every share is 1, `degrees` is the residual degrees and `scale` is 1, as in the plain test.
+data Tally { pearson: F64 = 0.0, excess: F64 = 0.0, degrees: F64 = 0.0, skew: F64 = 0.0 }
+
+// `pearson` has been weighted by the share, and `excess` by its square root.
+fn Tally.add(edit self, share: F64, leverage: F64, pearson: F64, excess: F64) {
+  @pearson += pearson
+  @excess += excess
+  @degrees += share * (1.0 - leverage)
+  @skew += share * share.sqrt() * (1.0 - leverage)
+}
+
+// If the model is true, `excess` averages 0. It's compared with the chi-square that has the same
+// variance and skew, once that's scaled and moved.
+fn Tally.variation(self, family: Family, least_degrees: F64 = 0.0) -> Overdispersion {
+  scale = @skew / @degrees
+  matched = max(@degrees / (scale * scale), least_degrees)
+  Overdispersion {
+    dispersion: @pearson / @degrees,
+    p_value: distributions.chi_square_tail(matched + @excess / scale, matched),
+    family,
+  }
+}
+
+// A row that expects less than one event counts as that much of a row.
 fn Model.count_variation(self) -> Overdispersion {
-  var pearson = 0.0, excess = 0.0, degrees = 0.0, skew = 0.0
+  var tally = Tally {}
   for row, linear in @problem.linear_predictors(@descent.coefficients) {
     count = @problem.outcomes[row]
     mean = max(@problem.sizes[row] * linear.exp(), F64.smallest_normal())
@@ -49,21 +85,41 @@ fn Model.count_variation(self) -> Overdispersion {
     leverage = @leverage(row, mean)
     share = min(mean, 1.0)
     weight = share.sqrt()
-
-    pearson += square * (share / mean)
-    excess += (square - count) * (weight / mean) + weight * leverage
-    degrees += share * (1.0 - leverage)
-    skew += share * weight * (1.0 - leverage)
+    excess = (square - count) * (weight / mean) + weight * leverage
+    tally.add(share, leverage, square * (share / mean), excess)
   }
 
-  // For true Poisson counts `excess` averages 0. It's compared with the chi-square that has the
-  // same variance and skew, once that's scaled and moved.
-  scale = skew / degrees
-  matched = degrees / (scale * scale)
-  Overdispersion {
-    dispersion: pearson / degrees,
-    p_value: distributions.chi_square_tail(matched + excess / scale, matched),
+  tally.variation(:poisson)
+}
+
+// A row that expects fewer yeses than this, or fewer noes, expects almost none.
+const almost_none = 0.01
+
+// Rows of size 1, and rows that expect almost no yeses or noes, are left out. Any other that
+// expects less than one counts as the square of that, so that a chance pair of yeses brings no
+// warning. Returns none if no row is left.
+fn Model.yes_variation(self) -> Overdispersion? {
+  var tally = Tally {}
+  for row, linear in @problem.linear_predictors(@descent.coefficients) {
+    (yeses, size) = (@problem.outcomes[row], @problem.sizes[row])
+    (yes, no) = (likelihood.mean(:logistic, linear), likelihood.mean(:logistic, -linear))
+    weight = min(size * min(yes, no), 1.0)
+    if size < 2.0 or weight < almost_none { continue }
+
+    variance = likelihood.information(:logistic, size, linear)
+    leverage = @leverage(row, variance)
+    pearson = likelihood.pearson(:logistic, yeses, size, linear)
+    tilt = (no - yes) * likelihood.score(:logistic, yeses, size, linear) / variance
+
+    // A small row has less room to vary than a count, so its term is stretched to match one.
+    expected = 1.0 - leverage * ((size - 1.0) / (size - leverage))
+    excess = (pearson - tilt - expected) * (size / (size - 1.0)).sqrt()
+    tally.add(weight * weight, leverage, weight * weight * pearson, weight * excess)
   }
+
+  // The rows that were left out may hold nearly all the degrees of freedom, and a chi-square with a
+  // sliver of one takes any misfit at all for a surprise.
+  if tally.degrees > 0.0 { tally.variation(:logistic, least_degrees: 1.0) } else { none }
 }
 
 // Nearer to 1 than this, what a leverage leaves of a row's degree of freedom is rounding error.

@@ -58,7 +58,7 @@ test "an exact fit gets no warning from the degrees of freedom of rows that expe
   expect glm.fit(:poisson, [], counts, [1.0, brief, brief]).overdispersion() is none
 }
 
-test "steady counts, other families and models with no degrees left get no warning" {
+test "steady counts, single answers, amounts and models with no degrees left get no warning" {
   expect glm.fit(:poisson, [], floats([50, 50, 51, 49])).overdispersion() is none
   expect each(exams(), clotting()).fit().overdispersion() is none
   expect glm.fit(:poisson, [], [7.0]).overdispersion() is none
