@@ -38,7 +38,7 @@ pub fn Model.overdispersion(self) -> Overdispersion? {
   if @residual_degrees() <= 0 { return none }
   found = match @family() {
     :poisson => @count_variation()
-    :logistic if @has_groups() => try @yes_variation()
+    :logistic if @has_groups() => try (@refit_on_groups() else self).yes_variation()
     :logistic | :gamma => return none
   }
 
@@ -90,6 +90,29 @@ fn Model.count_variation(self) -> Overdispersion {
   }
 
   tally.variation(:poisson)
+}
+
+// What all the rows of size 1 weigh together in `refit_on_groups`, in cases.
+const faint_weight = 1e-3
+
+// Rows of size 1 could drag the fit away from the others, and so bring the warning or hide it. This
+// fits again with next to no weight on them. They aren't dropped, since the others alone might be
+// separated, or leave a predictor redundant. Returns none if there are no such rows, or if that fit
+// doesn't converge, and the model's own is then the best that there is.
+fn Model.refit_on_groups(self) -> Model? {
+  singles = @problem.sizes.count(size => size == 1.0)
+  if singles == 0 { return none }
+
+  var problem = copy @problem
+  for row, size in @problem.sizes {
+    if size == 1.0 {
+      problem.sizes[row] = faint_weight / F64(singles)
+      problem.outcomes[row] *= problem.sizes[row]
+    }
+  }
+
+  descent = solver.solve(problem, default_max_steps) catch NotConverged(_) { return none }
+  assemble(@scalings, problem, descent)
 }
 
 // A row that expects fewer yeses than this, or fewer noes, expects almost none.

@@ -71,6 +71,23 @@ test "a thousand rows of size 1 don't hide the warning" {
   expect model.overdispersion() is not none and model.test_goodness_of_fit() is none
 }
 
+test "rows of size 1 change no warning, even if they disagree with the others" {
+  sample = each(uneven(), steady())
+  yeses = each<List<Size>>([200, 300], [0, 0], [500, 500], [450, 50])
+  expect agree(quoted(with_singles(sample, yeses)), quoted(sample), 0.01)
+}
+
+test "so many single noes that a litter would expect no yeses don't hide the warning" {
+  crowded = with_rows(uneven(), 2000, 0.0, 0.0, 1.0, exposure: 1e9)
+  expect agree(quoted(crowded).first_items(1), [18.75], 1e-3)
+}
+
+test "litters that couldn't be fitted alone are still warned about" {
+  // At the second dose there are no litters, or only ones with no yeses.
+  sample = each(table_of(:logistic, [0, 0, 0], [5, 20, 35], [50; 3]), litters([5, 20, 35, 0, 0, 0]))
+  expect agree(quoted(with_singles(sample, [200, 300])).first_items(1), [18.75], 1e-3)
+}
+
 test "rows that expect almost no yeses, or almost no noes, change no warning" {
   (sample, count) = (each(uneven(), steady()), each(1, 5000))
   (x, yeses, exposure) =
