@@ -35,6 +35,11 @@ pub fn Model.overdispersion(self) -> Overdispersion? {
       and warning.p_value < 0.05
   }
 
+  // Where no row counts for less, the figure is the model's own.
+  claim if result is some(warning) and @expects_five_in_each_row() {
+    identical(some(warning.dispersion), @dispersion())
+  }
+
   if @residual_degrees() <= 0 { return none }
   found = match @family() {
     :poisson => @count_variation()
@@ -45,6 +50,20 @@ pub fn Model.overdispersion(self) -> Overdispersion? {
   if found.dispersion > 1.0 and found.p_value < warning_level { found } else { none }
 }
 
+// Whether the row expects at least five events, or five yeses and five noes, which takes ten cases.
+spec fn expects_five(family: Family, size: F64, linear: F64) -> Bool {
+  size * likelihood.mean(family, linear) >= 5.0
+    and if family == :logistic {
+      size >= 10.0 and size * likelihood.mean(family, -linear) >= 5.0
+    }
+}
+
+spec fn Model.expects_five_in_each_row(self) -> Bool {
+  linears = @problem.linear_predictors(@descent.coefficients)
+  linears.size == @problem.sizes.size
+    and every row, size in @problem.sizes { expects_five(@family(), size, linears[row]) }
+}
+
 fn Model.has_groups(self) -> Bool { @problem.sizes.any(size => size >= 2.0) }
 
 // The sums for Farrington's (1996) form of Pearson's test. For rare events, Pearson's own statistic
@@ -53,10 +72,17 @@ fn Model.has_groups(self) -> Bool { @problem.sizes.any(size => size >= 2.0) }
 // A row that expects almost no events can hardly show how outcomes vary, and many such rows would
 // drown the others. So each row's term is weighted, to give it only its share of a row's variance.
 // If every share is 1, `degrees` is the residual degrees and `scale` is 1, as in the plain test.
-data Tally { pearson: F64 = 0.0, excess: F64 = 0.0, degrees: F64 = 0.0, skew: F64 = 0.0 }
+data Tally {
+  whole_rows: Int = 0,
+  pearson: F64 = 0.0,
+  excess: F64 = 0.0,
+  degrees: F64 = 0.0,
+  skew: F64 = 0.0,
+}
 
 // `pearson` has been weighted by the share, and `excess` by its square root.
 fn Tally.add(edit self, share: F64, leverage: F64, pearson: F64, excess: F64) {
+  if share == 1.0 { @whole_rows += 1 }
   @pearson += pearson
   @excess += excess
   @degrees += share * (1.0 - leverage)
@@ -65,31 +91,43 @@ fn Tally.add(edit self, share: F64, leverage: F64, pearson: F64, excess: F64) {
 
 // If the model is true, `excess` averages 0. It's compared with the chi-square that has the same
 // variance and skew, once that's scaled and moved.
-fn Tally.variation(self, family: Family, least_degrees: F64 = 0.0) -> Overdispersion {
-  scale = @skew / @degrees
-  matched = max(@degrees / (scale * scale), least_degrees)
+fn Model.variation(self, tally: Tally, least_degrees: F64 = 0.0) -> Overdispersion {
+  scale = tally.skew / tally.degrees
+  matched = max(tally.degrees / (scale * scale), least_degrees)
+  p_value = distributions.chi_square_tail(matched + tally.excess / scale, matched)
+
+  // If every row counts in full, the model has the same figure, without the leverages' rounding.
+  own = if tally.whole_rows == @problem.sizes.size { @dispersion() } else { none }
   Overdispersion {
-    dispersion: @pearson / @degrees,
-    p_value: distributions.chi_square_tail(matched + @excess / scale, matched),
-    family,
+    dispersion: own else (tally.pearson / tally.degrees),
+    p_value,
+    family: @family(),
   }
 }
 
 // A row that expects less than one event counts as that much of a row.
 fn Model.count_variation(self) -> Overdispersion {
+  spec is_plain = @family() == :poisson and @expects_five_in_each_row()
+  claim result.family == @family()
+  claim if is_plain and @dispersion() is some(own) { identical(result.dispersion, own) }
+
   var tally = Tally {}
   for row, linear in @problem.linear_predictors(@descent.coefficients) {
+    invariant if is_plain { tally.whole_rows == row }
+
     count = @problem.outcomes[row]
     mean = max(@problem.sizes[row] * linear.exp(), F64.smallest_normal())
     square = (count - mean) * (count - mean)
     leverage = @leverage(row, mean)
     share = min(mean, 1.0)
+    prove if is_plain { expects_five(:poisson, @problem.sizes[row], linear) }
+    prove if is_plain { share == 1.0 }
     weight = share.sqrt()
     excess = (square - count) * (weight / mean) + weight * leverage
     tally.add(share, leverage, square * (share / mean), excess)
   }
 
-  tally.variation(:poisson)
+  @variation(tally)
 }
 
 // What all the rows of size 1 weigh together in `refit_on_groups`, in cases.
@@ -100,6 +138,8 @@ const faint_weight = 1e-3
 // separated, or leave a predictor redundant. Returns none if there are no such rows, or if that fit
 // doesn't converge, and the model's own is then the best that there is.
 fn Model.refit_on_groups(self) -> Model? {
+  claim if result is some(refit) { refit.family() == @family() and @problem.sizes.has(1.0) }
+
   singles = @problem.sizes.count(size => size == 1.0)
   if singles == 0 { return none }
 
@@ -122,11 +162,19 @@ const almost_none = 0.01
 // expects less than one counts as the square of that, so that a chance pair of yeses brings no
 // warning. Returns none if no row is left.
 fn Model.yes_variation(self) -> Overdispersion? {
+  spec is_plain = @family() == :logistic and @expects_five_in_each_row()
+  claim if result is some(found) {
+    found.family == @family()
+      and if is_plain and @dispersion() is some(own) { identical(found.dispersion, own) }
+  }
+
   var tally = Tally {}
   for row, linear in @problem.linear_predictors(@descent.coefficients) {
+    invariant if is_plain { tally.whole_rows == row }
+
     (yeses, size) = (@problem.outcomes[row], @problem.sizes[row])
     (yes, no) = (likelihood.mean(:logistic, linear), likelihood.mean(:logistic, -linear))
-    weight = min(size * min(yes, no), 1.0)
+    weight = min(min(size * yes, size * no), 1.0)
     if size < 2.0 or weight < almost_none { continue }
 
     variance = likelihood.information(:logistic, size, linear)
@@ -142,7 +190,7 @@ fn Model.yes_variation(self) -> Overdispersion? {
 
   // The rows that were left out may hold nearly all the degrees of freedom, and a chi-square with a
   // sliver of one takes any misfit at all for a surprise.
-  if tally.degrees > 0.0 { tally.variation(:logistic, least_degrees: 1.0) } else { none }
+  if tally.degrees > 0.0 { @variation(tally, least_degrees: 1.0) } else { none }
 }
 
 // Nearer to 1 than this, what a leverage leaves of a row's degree of freedom is rounding error.

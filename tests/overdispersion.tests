@@ -1,8 +1,8 @@
 import random
 
-import glm { Model, Predictor }
+import glm { Family, Model, Predictor }
 
-import ./samples { agree, clotting, doctors, exams, faults, floats }
+import ./samples { agree, clotting, column, doctors, exams, faults, floats }
 
 test "counts that vary too much get a warning that says by how much" {
   warning = doctors().fit().overdispersion() else panic("expected a warning")
@@ -140,4 +140,28 @@ test "among many brief rows, counts are warned about if they vary too much, and 
 
   // The limit of 11 is 5% and three standard deviations.
   expect fewest <= warned <= most
+}
+
+test "where every row expects five events, the warning quotes the model's dispersion" (seed: u32) {
+  var rng = random.new(seed)
+  (family, scale) = (each(Family.logistic, Family.poisson), each(200.0, 1e9, 1e200))
+
+  // Every share is from 20% to 80%, and the first two rows always differ enough for a warning. The
+  // last row has a group to itself, so it has no degree of freedom to give.
+  groups = [0, 0, 1] + List.filled_by(rng.below(8), _ => rng.below(2)) + [2]
+  predictors = [1, 2].map(group => {
+    column("group {group}", groups.map(each => if each == group { 1 } else { 0 }))
+  })
+
+  sizes = groups.map(_ => (scale * (1.0 + rng.float())).floor())
+  shares = [0.2, 0.8] + groups[2..].map(_ => 0.2 + 0.6 * rng.float())
+  totals = List.filled_by(sizes.size, row => (shares[row] * sizes[row]).floor())
+  model = if family == :poisson and each(false, true) {
+    glm.fit(family, predictors, totals, exposures: sizes)
+  } else {
+    glm.fit(family, predictors, totals, sizes: sizes)
+  }
+
+  expect model.overdispersion() is some(warning)
+    and agree([warning.dispersion], [model.dispersion() else 0.0], 1e-12)
 }
