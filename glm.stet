@@ -87,7 +87,7 @@ pub fn fit(
   row_sizes = input.checked_sizes(sizes, outcomes.size)
 
   // This comes before the checks of the columns as a whole, so that they can't hide its names.
-  separation.check_each_predictor(family, predictors, outcomes, row_sizes)
+  separation.check_each_predictor(family, predictors, outcomes, sizes)
   input.check_row_count(family, predictors.size, outcomes.size)
 
   scalings = predictors.map(predictor => Scaling(predictor))

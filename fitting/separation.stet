@@ -122,7 +122,7 @@ pub fn check_each_predictor(
   family: Family,
   predictors: [Predictor],
   outcomes: [F64],
-  sizes: [F64],
+  sizes: [F64]?,
 ) {
   proved require are_valid_outcomes(family, outcomes, sizes),
     are_valid_sizes(sizes, outcomes.size),
@@ -151,7 +151,7 @@ pub fn check_each_predictor(
 
 // Whether some threshold has the rows that can't fall on one side, and those that can't rise on the
 // other. Rows at the threshold stay where they are, so they may be of either kind.
-fn separates(family: Family, values: [F64], outcomes: [F64], sizes: [F64]) -> Bool {
+fn separates(family: Family, values: [F64], outcomes: [F64], sizes: [F64]?) -> Bool {
   claim if are_valid_outcomes(family, outcomes, sizes)
       and are_valid_sizes(sizes, outcomes.size)
       and not is_one_sided(family, outcomes, sizes)
@@ -166,8 +166,10 @@ fn separates(family: Family, values: [F64], outcomes: [F64], sizes: [F64]) -> Bo
   varies and (others.high <= events.low or events.high <= others.low)
 }
 
-fn rising_losers(family: Family, outcomes: [F64], sizes: [F64]) -> List<Bool> {
-  List.filled_by(outcomes.size, at => loses_by_rising(family, outcomes[at], sizes[at]))
+fn rising_losers(family: Family, outcomes: [F64], sizes: [F64]?) -> List<Bool> {
+  List.filled_by(outcomes.size, at => {
+    loses_by_rising(family, outcomes[at], if sizes is some(given) { given[at] } else { 1.0 })
+  })
 }
 
 data Span { low: F64, high: F64 }
