@@ -105,14 +105,19 @@ test "the names are enough to separate the outcomes, and none can be left out" (
   }
 }
 
+// Gives each row of a logistic grid a size, and new yeses. Most rows have all or none.
+fn Grid.make_table(edit self, edit rng: random.Rng, most_cases: Int) {
+  sizes = @outcomes.map(_ => 1 + rng.below(most_cases))
+  @outcomes = sizes.map(size => [0, size, rng.below(size + 1)][rng.below(3)])
+  @sizes = sizes
+}
+
 test "a table's names are those that its cases need, whatever its sizes" (seed: u32) {
   var rng = random.new(seed)
   most_cases = each(4, 1000)
   for _ in 0..5 {
     var grid = random_grid(edit rng, :logistic)
-    sizes = grid.outcomes.map(_ => 1 + rng.below(most_cases))
-    grid.outcomes = sizes.map(size => [0, size, rng.below(size + 1)][rng.below(3)])
-    grid.sizes = sizes
+    grid.make_table(edit rng, most_cases)
     causes = grid.causes()
     if causes.is_empty() {
       expect grid.fit() succeeds
@@ -153,6 +158,18 @@ test "beside an outlier, separated data gets no model, and other data isn't call
   var rng = random.new(seed)
   var grid = random_grid(edit rng, each(Family.logistic, Family.poisson))
   grid.add_outlier(edit rng)
+  if grid.is_separated_by([0, 1, 2]) {
+    expect grid.verdict() is not :fitted
+  } else {
+    expect grid.verdict() is not :separated(_)
+  }
+}
+
+test "beside an outlier, a table of huge rows is judged as its cases are" (seed: u32) {
+  var rng = random.new(seed)
+  var grid = random_grid(edit rng, :logistic)
+  grid.add_outlier(edit rng)
+  grid.make_table(edit rng, each(4, 1_000_000_000_000))
   if grid.is_separated_by([0, 1, 2]) {
     expect grid.verdict() is not :fitted
   } else {
