@@ -1,7 +1,7 @@
 # Notes
 
 ## Open questions
-None.
+- **Should a flood of yeses in a row that expects almost none bring the warning?** The ticket says that such rows mustn't bring it, so 20 yeses where 0.005 were expected bring none by themselves, and a table whose rows all expect under 0.01 never gets it. For counts, two events in such a row do bring it, as before.
 
 ## Rules that always hold
 1. An outcome or a total that's impossible for the family is never fitted. I'm told the number of every such row, and of no other.
@@ -17,6 +17,7 @@ None.
 - Impossible outcomes are reported before any other fault, and a predictor that separates by itself before too few rows or a redundant predictor.
 - With no sizes, every row's size is 1. Sizes that are all 1 give the same answers.
 - Where a row's size is bad, or the list of sizes has the wrong length, its yeses have no upper limit. Bad sizes are reported after bad predictors and exposures, and before separation.
+- Impossible yeses are `:impossible_outcomes` with or without sizes, and have one message, which gives the rule with sizes.
 - An exposure multiplies the odds of a yes, and is never a number of trials.
 - Separated data gets names, and no numbers.
 - Ties at the boundary still count as separation, since a coefficient still runs to infinity. For counts, that means that every count above 0 is at a predictor's lowest value, or every one at its highest.
@@ -27,11 +28,12 @@ None.
 - A row with an exposure of 0 is refused, even if its count is 0. A missing value (NaN) is refused, and never skipped.
 - A fit needs a row for each coefficient, and a gamma fit one more, whatever the rows' sizes.
 - There's no tolerance to set. A fit has converged when the next step's gain is below the deviance's rounding error, and that step would barely move any row's prediction.
-- Data that's very nearly separated, or that mixes counts of 10^12 with counts of a few, or that has a far outlier in a predictor, or whose outcomes per unit of exposure differ by a factor of 10^16, may fail with `NotConverged` though a best fit exists.
+- Data that's very nearly separated, or that mixes counts of 10^12 or sizes of 10^15 with ones of a few, or that has a far outlier in a predictor, or whose outcomes per unit of exposure differ by a factor of 10^16, may fail with `NotConverged` though a best fit exists.
 - The warning about counts is given when the dispersion is above 1 and Farrington's form of Pearson's test has a p-value below 0.05. In both, a row that expects less than one event counts as that much of a row, so the warning's dispersion can differ from `dispersion()`. It doesn't widen the intervals.
-- Rows of size 1, and rows that expect almost no yeses or almost no noes, neither hide the warning about yeses nor bring it.
-- Where every row expects at least five events, or five yeses and five noes, the warning quotes `dispersion()`, up to rounding.
-- About 1 true sample in 20 gets the warning. For very rare events, 1 in 9 is acceptable.
+- The warning about yeses is given by the same test. Rows of size 1, and rows that expect under 0.01 yeses or under 0.01 noes, are left out of it, so that they neither hide it nor bring it. Any other row that expects less than one counts as the square of that.
+- That test goes by a second fit, in which the rows of size 1 weigh a thousandth of a case in all, or by the model's own if the second doesn't converge. So there's no warning unless the larger rows have degrees of freedom to spare among themselves. Rows that expect almost none keep their weight in that fit.
+- Where every row expects at least five events, or five yeses and five noes, the warning quotes `dispersion()`.
+- About 1 true sample in 20 gets the warning. For very rare events, 1 in 9 is acceptable. A table as small as four rows of size 2 can reach that too.
 - A gamma model that fits exactly still has intervals about 1 part in 10^12 wide, so that rounding error never counts as an effect.
 - A coefficient, a ratio or a prediction that's too large for a float is given as infinity.
 - `summary` gives a ratio four decimal places, or more if its whole interval is within 1% of 1.

@@ -1,6 +1,6 @@
 # glm
 
-Logistic, Poisson and gamma regressions for Stet programs, fitted by reweighted least squares. It gives odds or rate ratios with their intervals, predictions, deviance tests, and a warning when counts vary more than the model allows. Data that would drive a coefficient to infinity is refused, and the cause is named unless a far outlier hides it.
+Logistic, Poisson and gamma regressions for Stet programs, fitted by reweighted least squares. It gives odds or rate ratios with their intervals, predictions, deviance tests, and a warning when counts or yeses vary more than the model allows. A row can be one case, or stand for many. Data that would drive a coefficient to infinity is refused, and the cause is named unless a far outlier hides it.
 
 Add it to your project with `stet add DIR stats/glm`, where DIR is this folder.
 
@@ -29,11 +29,11 @@ demo/main.stet is a longer example, on real data.
 
 ## Fitting
 
-`glm.fit(family, predictors, outcomes, exposures = none, max_steps = 100)` fits an intercept and a coefficient for each predictor.
+`glm.fit(family, predictors, outcomes, exposures = none, max_steps = 100, sizes = none)` fits an intercept and a coefficient for each predictor.
 
 | Family | Outcomes | A ratio compares | An exposure multiplies |
 |-|-|-|-|
-| `:logistic` | 0 for no, 1 for yes | odds | the odds |
+| `:logistic` | 0 for no, 1 for yes, or with sizes the number of yeses | odds | the odds |
 | `:poisson` | whole numbers, 0 or more | rates | the expected count |
 | `:gamma` (log link) | numbers above 0 | means | the mean |
 
@@ -41,9 +41,32 @@ You only get a `Model` if the fit converged. Otherwise the call fails with one o
 
 | Failure | Meaning |
 |-|-|
-| `InputError` | Bad data, such as `:impossible_outcomes(family, rows)`, a predictor that isn't finite, an exposure that isn't above 0, or a predictor that repeats the others. **Rows are numbered from 1.** |
+| `InputError` | Bad data, such as `:impossible_outcomes(family, rows)`, a predictor that isn't finite, an exposure that isn't above 0, a size that isn't a whole number of 1 or more, or a predictor that repeats the others. **Rows are numbered from 1.** |
 | `Separation` | No finite coefficients fit best. `:separated_by(names)` lists each predictor that separates the outcomes by itself, `:separated_by_combination(names)` lists some that do so together, and `:same_outcomes` means that all are yes, no or 0. |
 | `NotConverged` | The steps ran out, or floats ran out of precision. It holds the deviances so far. |
+
+**Remove rows that have a code for "unknown",** such as 999999999, before you fit. A code is just a number here, and is fitted as one. Far outliers are safe up to about 10^5 times a predictor's usual values. Beyond that a fit may fail, or name the wrong cause: from about 10^8 a good predictor can be called redundant, and from about 10^10 the verdict on a separating combination is often wrong.
+
+## Tables
+
+A row's size is how many cases it stands for. They share the row's predictors, and each has the row's exposure. Here 2, 9, 13 and 19 died, out of 20 at each dose.
+
+```stet
+dose = Predictor { name: "dose", values: [1, 2, 3, 4] }
+model = glm.fit(:logistic, [dose], [2, 9, 13, 19], sizes: [20, 20, 20, 20])
+Console.print(model.summary())
+```
+```text
+      odds ratio  95% low  95% high  p-value
+dose      4.3980   2.3704    8.1597  <0.0001
+Deviance 1.36 on 2 degrees of freedom, down from 36.09 (p-value <0.0001)
+```
+
+**The outcome is the cases' total, never their average.** That goes for a gamma outcome too: for 9,000 paid on 9 claims, give 9,000 and a size of 9. An average can't be told from a total, so it would be fitted without complaint.
+
+- Ratios, the baseline and predictions are for one case, and are the same as if each case had its own row. For yeses and counts, so are the intervals and the tests of predictors.
+- Deviance and dispersion are measured on the totals, and degrees of freedom count rows. A gamma row weighs as much as its size, and the dispersion is one case's.
+- Time and memory go by rows, however large the sizes.
 
 ## Asking a model
 
@@ -52,42 +75,46 @@ You only get a `Model` if the fit converged. Otherwise the call fails with one o
 | `estimates(level = 0.95)` | Each predictor's ratio with its interval, coefficient, standard error and p-value |
 | `baseline(level)` | The odds, rate or mean when every predictor is 0, with its interval |
 | `coefficients()` | The intercept and the coefficients, on the log scale |
-| `predict(predictors, exposures, level)` | Each new row's probability, expected count or mean, with an interval for that average. Without exposures, each row's is 1 |
-| `overdispersion()` | A warning if Poisson counts vary too much, or none. **Look at it before you trust an interval** |
+| `predict(predictors, exposures, level)` | The probability, expected count or mean for one case in each new row, with an interval for that average. Without exposures, each row's is 1 |
+| `overdispersion()` | A warning if counts, or the yeses in a table's rows, vary too much, or none. **Look at it before you trust an interval** |
 | `test_against_null()`, `test_without(names)` | A deviance test of all the predictors, or of some |
-| `test_goodness_of_fit()` | A deviance test of a Poisson model's fit, for expected counts of about 5 or more |
+| `test_goodness_of_fit()` | A deviance test of the fit of a Poisson model, or of a logistic one whose sizes are all 2 or more. It's for rows that expect about 5 or more events, or 5 each of yeses and noes |
 | `deviance()`, `null_deviance()`, `deviances()` | The misfit at the end, with no predictors, and from there after each accepted step |
 | `dispersion()`, `residual_degrees()` | Pearson's estimate of the dispersion, and its degrees of freedom |
 | `summary(level)` | A table to print, with the warning if there is one |
 
 Intervals are Wald intervals. A gamma model estimates its dispersion, and so uses t and F where the others use the normal and chi-square. A level has to be between 0 and 1, and any other is a panic.
 
-A fit of a million rows took about 2 seconds with 10 predictors, and 6 with 30. A model keeps a copy of its rows.
+A fit of a million rows took about 2 seconds with 10 predictors, and 6 with 30. A model keeps a copy of its rows. If a logistic table has some rows of size 1, `overdispersion()` and `summary()` each take about as long as the fit.
 
 ## What's proved
 
 Each of these holds for every call that doesn't panic.
 
-- **Impossible outcomes.** `fit` fails with `:impossible_outcomes` exactly when an outcome is impossible for the family, and lists the number of every such row, in order, and no other.
-- **Other bad data.** Data never gets a model if it has a predictor that isn't finite, an exposure that isn't finite and above 0, a wrong length, a repeated name or too few rows. Any other data with possible outcomes is only an `InputError` for a redundant predictor. Judging which predictors are redundant is only tested.
-- **Separation by one predictor.** If one predictor separates yes from no, with or without ties at the boundary, the fit never returns a model. The same goes for a predictor that isn't constant and has every count above 0 at its lowest value, or every one at its highest. Unless the data is malformed or is `:same_outcomes`, the failure names every such predictor, and no other. No other data fails with `:separated_by`.
+- **Impossible outcomes.** `fit` fails with `:impossible_outcomes` exactly when an outcome is impossible for the family, or is more yeses than its row's valid size, and lists the number of every such row, in order, and no other.
+- **Other bad data.** Data never gets a model if it has a predictor that isn't finite, an exposure that isn't finite and above 0, a size that isn't a whole number of 1 or more, a wrong length, a repeated name or too few rows. Any other data with possible outcomes is only an `InputError` for a redundant predictor. Judging which predictors are redundant is only tested.
+- **Separation by one predictor.** If one predictor separates yes from no, with or without ties at the boundary, the fit never returns a model. A row with some yeses and some noes counts as both. The same goes for a predictor that isn't constant and has every count above 0 at its lowest value, or every one at its highest. Unless the data is malformed or is `:same_outcomes`, the failure names every such predictor, and no other. No other data fails with `:separated_by`.
 - **Outcomes on one side.** Data that's all yes, all no or all 0 never gets a model. It fails with `:same_outcomes` unless it's malformed, and no other data does.
 - **Deviance never rises,** in a model's `deviances()` or in a `NotConverged`. A model's deviances run from `null_deviance()`, which is finite, to `deviance()`, which is no higher. That the first is the best with no predictors is only tested.
-- **A model's deviance is that of its own coefficients,** on the family, outcomes, exposures and predictors that you gave. The proof is about the coefficients that the model keeps, which are for scaled and centered predictors. The scaling, the way back to your units in `coefficients()`, and the formula for deviance are only tested.
-- **A warning about counts** only comes from a Poisson model with degrees of freedom left, and quotes a dispersion above 1 and a p-value below 0.05. Working out those two numbers, and that a warning comes when it should, are only tested.
+- **A model's deviance is that of its own coefficients,** on the family, outcomes, sizes, exposures and predictors that you gave. The proof is about the coefficients that the model keeps, which are for scaled and centered predictors. The scaling, the way back to your units in `coefficients()`, and the formula for deviance are only tested.
+- **A warning** only comes from a Poisson model, or a logistic one with a size of 2 or more, that has degrees of freedom left. It quotes a dispersion above 1 and a p-value below 0.05. Where every row expects at least five events, or five yeses and five noes out of ten or more, that dispersion is exactly `dispersion()`. Working out the expectations and those two numbers, and that a warning comes when it should, are only tested.
 - **No prediction from bad rows.** `predict` only answers if it has finite values for each of the model's predictors, and any exposures are valid. It then gives one prediction for each row. Their values, and that good rows are never refused, are only tested.
 
 Nothing proves that good data ever gets a model, or that a converged fit is the best. So `NotConverged` and `:separated_by_combination` are only tested to come when they should.
 
 ## What's only tested
 
-- Coefficients, intervals, p-values, predictions and deviance tests, against 50-digit values from tests/reference.py. They're for three published data sets, and cover unequal exposures in each family, and levels of 80% and 95%. The warning's p-value is checked the same way.
-- On random data: that a converged fit is the best one, and that its deviance, dispersion, standard errors and predictions are what the textbook's formulas give for its `coefficients()`.
+- Coefficients, intervals, p-values, predictions and deviance tests, against 50-digit values from tests/reference.py. They're for three published data sets, and cover unequal exposures in each family, and levels of 80% and 95%. The p-value of the warning about counts is checked the same way.
+- On random data: that a converged fit is the best one, and that its deviance, dispersion, standard errors and predictions are what the textbook's formulas give for its `coefficients()`, with and without sizes.
 - That the unit of exposure changes only the baseline.
-- Separation by two or three predictors together, and the names that are given, against an exact search on small grids. Beside a far outlier the cause is sometimes missed (NOTES.md), but in tests such data has never got a model.
+- That a table gets the same answers and the same separation as its cases do in separate rows, on random data, and that sizes of 1 are the same as none.
+- That groups with up to 10^12 cases fit beside groups of a few.
+- Separation by two or three predictors together, and the names that are given, against an exact search on small grids, with and without sizes. Beside a far outlier the cause is sometimes missed (NOTES.md), but in tests such data has never got a model.
 - That about 5% of true Poisson samples get the warning and about 95% of their intervals hold the truth, by simulation, and that counts with a hidden cause get the warning, even among many rows that expect almost no events. With very rare events, about 11% of true samples get it (NOTES.md).
+- That about 5% of true tables of yeses get the warning, by simulation, and that those with a hidden cause get it. Rows of size 1, and rows that expect almost no yeses or noes, neither hide it nor bring it.
+- Which models get the goodness-of-fit test.
 - That a gamma model which fits exactly shows no effect that's only rounding error.
 - That the largest and smallest floats cause no panic and no NaN.
-- That a million rows of each family converge on the truth (test/million_rows.stet), and that a combination of 199 predictors is named without a long wait (test/many_groups.stet).
+- That a million rows of each family converge on the truth (test/million_rows.stet), even with up to a billion cases in each (test/large_table.stet), and that a combination of 199 predictors is named without a long wait (test/many_groups.stet).
 
-Indexes, sizes and levels are checked at run time.
+Indexes, lengths and levels are checked at run time.

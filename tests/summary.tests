@@ -75,3 +75,13 @@ test "the example in README.md prints what it says" {
   shift = model.predict([Predictor { name: "night", values: [1] }], exposures: [8])[0]
   expect shift.value.to_fixed(1) == "11.4"
 }
+
+test "the dose table in README.md prints what it says" {
+  dose = Predictor { name: "dose", values: [1, 2, 3, 4] }
+  model = glm.fit(:logistic, [dose], [2, 9, 13, 19], sizes: [20, 20, 20, 20])
+  expect model.summary().lines() == [
+    "      odds ratio  95% low  95% high  p-value",
+    "dose      4.3980   2.3704    8.1597  <0.0001",
+    "Deviance 1.36 on 2 degrees of freedom, down from 36.09 (p-value <0.0001)",
+  ]
+}
