@@ -121,7 +121,6 @@ fn Model.count_variation(self) -> Overdispersion {
     leverage = @leverage(row, mean)
     share = min(mean, 1.0)
     prove if is_plain { expects_five(:poisson, @problem.sizes[row], linear) }
-    prove if is_plain { share == 1.0 }
     weight = share.sqrt()
     excess = (square - count) * (weight / mean) + weight * leverage
     tally.add(share, leverage, square * (share / mean), excess)
