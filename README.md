@@ -45,7 +45,7 @@ You only get a `Model` if the fit converged. Otherwise the call fails with one o
 | `Separation` | No finite coefficients fit best. `:separated_by(names)` lists each predictor that separates the outcomes by itself, `:separated_by_combination(names)` lists some that do so together, and `:same_outcomes` means that all are yes, no or 0. |
 | `NotConverged` | The steps ran out, or floats ran out of precision. It holds the deviances so far. |
 
-**Remove rows that have a code for "unknown",** such as 999999999, before you fit. A code is just a number here, and is fitted as one. Far outliers are safe up to about 10^5 times a predictor's usual values. Beyond that a fit may fail, or name the wrong cause: from about 10^8 a good predictor can be called redundant, and from about 10^10 the verdict on a separating combination is often wrong.
+**Remove rows that have a code for "unknown",** such as 999999999, before you fit. A code is just a number here, and is fitted as one. The limit for a far outlier is about 10^5 times the predictor's usual values. Beyond that a fit may fail, or name the wrong cause: from about 10^8 a good predictor can be called redundant, and from about 10^10 the verdict on a separating combination is often wrong.
 
 ## Tables
 
