@@ -1,7 +1,7 @@
 # Notes
 
 ## Open questions
-- **Should a flood of yeses in a row that expects almost none bring the warning?** The ticket says that such rows mustn't bring it, so 20 yeses where 0.005 were expected bring none by themselves, and a table whose rows all expect under 0.01 never gets it. For counts, two events in such a row do bring it, as before.
+- **Should an impossible outcome be refused even in a row that would be skipped?** Take a count of -1 in a row with no age. Skipping is to go "as if I had deleted" that row, but rule 1 says that I'm told of every impossible outcome. Rule 1 is kept, so the fit is refused and names the row. To have it skipped, make its outcome missing too.
 
 ## Rules that always hold
 1. An outcome or a total that's impossible for the family is never fitted. I'm told the number of every such row, and of no other.
@@ -12,6 +12,8 @@
 6. I'm warned when my counts, or my yeses between rows, vary more than the model allows, and seldom when they don't.
 7. Gathering like cases into one row changes no ratio, baseline or predicted value. For yeses and counts, it changes no interval and no test of predictors either.
 8. A table is separated exactly when its cases are. I'm told the same single predictors, and it's never called converged.
+9. A model that skipped rows has the same ratios, intervals, tests, warning and predictions as one fitted on its complete rows alone.
+10. No row is skipped unless I ask. The model lists every row that it skipped, and no other.
 
 ## Other rules
 - Impossible outcomes are reported before any other fault, and a predictor that separates by itself before too few rows or a redundant predictor.
@@ -25,12 +27,15 @@
 - Beside a far outlier, a combination that separates can be missed. The fit then fails with `NotConverged`, or names a predictor more than it needs. That happens to 2 to 6 such data sets in 1,000 with an outlier of 10^5 to 10^10 times the usual value. Beyond that it happens to many, and a combination may be named that doesn't quite separate.
 - A predictor is redundant if it's within 1 part in 10^8 of a combination of the intercept and those before it, as a share of its spread about its median. It's refused, and never dropped silently.
 - A code for "unknown", such as 999999999, is just a number.
-- A row with an exposure of 0 is refused, even if its count is 0. A missing value (NaN) is refused, and never skipped.
-- A fit needs a row for each coefficient, and a gamma fit one more, whatever the rows' sizes.
+- A row with an exposure of 0 is refused, even if its count is 0.
+- With skipping, a missing outcome isn't an impossible one. Any other fault in a skipped row's predictors, exposure or size, such as an infinity or a 0, goes with the row and isn't reported.
+- A failure numbers rows as I gave them, counting the skipped ones too. It doesn't list the skipped rows.
+- With skipping, a list of the wrong length is reported right after impossible outcomes, since no row can be skipped until the lists line up.
+- A fit needs a row for each coefficient, and a gamma fit one more, whatever the rows' sizes. Skipped rows don't count.
 - There's no tolerance to set. A fit has converged when the next step's gain is below the deviance's rounding error, and that step would barely move any row's prediction.
 - Data that's very nearly separated, or that mixes counts of 10^12 or sizes of 10^15 with ones of a few, or that has a far outlier in a predictor, or whose outcomes per unit of exposure differ by a factor of 10^16, may fail with `NotConverged` though a best fit exists.
 - The warning about counts is given when the dispersion is above 1 and Farrington's form of Pearson's test has a p-value below 0.05. In both, a row that expects less than one event counts as that much of a row, so the warning's dispersion can differ from `dispersion()`. It doesn't widen the intervals.
-- The warning about yeses is given by the same test. Rows of size 1, and rows that expect under 0.01 yeses or under 0.01 noes, are left out of it, so that they neither hide it nor bring it. Any other row that expects less than one counts as the square of that.
+- The warning about yeses is given by the same test. Rows of size 1, and rows that expect under 0.01 yeses or under 0.01 noes, are left out of it, so that they neither hide it nor bring it, however many yeses or noes they have. Any other row that expects less than one counts as the square of that.
 - That test goes by a second fit, in which the rows of size 1 weigh a thousandth of a case in all, or by the model's own if the second doesn't converge. So there's no warning unless the larger rows have degrees of freedom to spare among themselves. Rows that expect almost none keep their weight in that fit.
 - Where every row expects at least five events, or five yeses and five noes, the warning quotes `dispersion()`.
 - About 1 true sample in 20 gets the warning. For very rare events, 1 in 9 is acceptable. A table as small as four rows of size 2 can reach that too.
