@@ -157,7 +157,7 @@ pub fn checked_offsets(exposures: [F64]?, row_count: Size) -> List<F64> {
 }
 
 // Returns the numbers, counting from 1, of the rows that match. `matches` is given an index.
-fn rows_where(row_count: Size, matches: pure fn(Int) -> Bool) -> List<Int> {
+internal fn rows_where(row_count: Size, matches: pure fn(Int) -> Bool) -> List<Int> {
   var rows = List<Int>()
   for at in 0..row_count {
     if matches(at) { rows.push(at + 1) }
