@@ -10,6 +10,7 @@ import ./fitting/input {
   are_valid_exposures, are_valid_outcomes, are_valid_sizes, are_well_formed, is_possible,
   lists_impossible,
 }
+import ./fitting/missing { CompleteRows }
 import ./fitting/model
 import ./fitting/separation { is_one_sided, lists_splitters, splits }
 import ./fitting/solver { Problem, never_rises }
@@ -35,6 +36,9 @@ pub type StopReason = solver.StopReason
 // A row's size is how many cases it stands for, each with the row's predictors and exposure. Its
 // outcome is then their total, and never their average. With no sizes, each row is one case.
 //
+// With `skip_incomplete`, a row that has a NaN in any list is left out, and the model lists it. A
+// failure still numbers the rows as they were given.
+//
 // A Model is only returned for a fit that converged.
 pub fn fit(
   family: Family,
@@ -43,6 +47,7 @@ pub fn fit(
   exposures: [F64]? = none,
   max_steps: Size = solver.default_max_steps,
   sizes: [F64]? = none,
+  skip_incomplete: Bool = false,
 ) -> Model fails InputError | Separation | NotConverged {
   claim (fails InputError.impossible_outcomes(_, _))
     == (any at in 0..outcomes.size { not is_possible(family, outcomes, sizes, at) })
@@ -81,6 +86,31 @@ pub fn fit(
   // A fit that's cut short hadn't made things worse either.
   claim if fails NotConverged { deviances, .. } { deviances.size > 0 and never_rises(deviances) }
 
+  if not skip_incomplete {
+    return fit_rows(family, predictors, outcomes, exposures, max_steps, sizes, skipped: [])
+  }
+
+  // Every impossible outcome is reported, even in a row that's about to be skipped.
+  input.check_outcomes(family, outcomes, sizes, may_be_missing: true)
+  missing.check_lengths(predictors, exposures, sizes, outcomes.size)
+  rows = CompleteRows(predictors, outcomes, exposures, sizes)
+  fit_rows(
+    family, rows.predictors, rows.outcomes, rows.exposures, max_steps, rows.sizes, rows.skipped,
+  ) catch InputError(error) {
+    fail errors.renumbered(error, rows.kept)
+  }
+}
+
+// Fits every row that it's given. `skipped` is only for the model to list.
+fn fit_rows(
+  family: Family,
+  predictors: [Predictor],
+  outcomes: [F64],
+  exposures: [F64]?,
+  max_steps: Size,
+  sizes: [F64]?,
+  skipped: [Int],
+) -> Model {
   input.check_outcomes(family, outcomes, sizes)
   input.check_predictors(predictors, outcomes.size)
   offsets = input.checked_offsets(exposures, outcomes.size)
@@ -95,5 +125,5 @@ pub fn fit(
   problem = Problem { family, columns, outcomes, sizes: row_sizes, offsets }
   combination.check_combinations(problem, scalings)
   descent = solver.solve(problem, max_steps)
-  model.assemble(scalings, problem, descent)
+  model.assemble(scalings, problem, descent, skipped)
 }

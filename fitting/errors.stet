@@ -20,6 +20,22 @@ pub type InputError =
 
 pub data Length { expected: Int, found: Int }
 
+// The same failure, with its row 1 called `numbers[0]`, and so on.
+pub fn renumbered(error: InputError, numbers: [Int]) -> InputError {
+  match error {
+    :impossible_outcomes(family, rows) => :impossible_outcomes(family, renumber(rows, numbers))
+    :predictor_not_finite(name, rows) => :predictor_not_finite(name, renumber(rows, numbers))
+    :impossible_exposures(rows) => :impossible_exposures(renumber(rows, numbers))
+    :impossible_sizes(rows) => :impossible_sizes(renumber(rows, numbers))
+    :no_rows | :too_few_rows(_) => error
+    :wrong_predictor_length(_, _) | :wrong_exposure_length(_) | :wrong_size_length(_) => error
+    :repeated_name(_) | :redundant_predictor(_) => error
+    :missing_predictor(_) | :unknown_predictor(_) => error
+  }
+}
+
+fn renumber(rows: [Int], numbers: [Int]) -> List<Int> { rows.map(row => numbers[row - 1]) }
+
 InputError is Shown {
   fn text(self) -> Text {
     match self {

@@ -42,7 +42,12 @@ pub spec fn are_valid_outcomes(family: Family, outcomes: [F64], sizes: [F64]?) -
   outcomes.size > 0 and every at in 0..outcomes.size { is_possible(family, outcomes, sizes, at) }
 }
 
-pub fn check_outcomes(family: Family, outcomes: [F64], sizes: [F64]? = none) {
+pub fn check_outcomes(
+  family: Family,
+  outcomes: [F64],
+  sizes: [F64]? = none,
+  may_be_missing: Bool = false,
+) {
   claim succeeds == are_valid_outcomes(family, outcomes, sizes)
   claim if fails InputError.impossible_outcomes(_, rows) {
     lists_impossible(rows, family, outcomes, sizes)
@@ -50,7 +55,8 @@ pub fn check_outcomes(family: Family, outcomes: [F64], sizes: [F64]? = none) {
 
   if outcomes.is_empty() { fail InputError.no_rows }
   rows = rows_where(outcomes.size, at => {
-    not family.allows(outcomes[at], most_cases(sizes, outcomes.size, at))
+    not (may_be_missing and outcomes[at].is_nan())
+      and not family.allows(outcomes[at], most_cases(sizes, outcomes.size, at))
   })
 
   if not rows.is_empty() { fail InputError.impossible_outcomes(family, rows) }

@@ -15,7 +15,8 @@ import ./solver { Descent, NotConverged, Problem, default_max_steps, never_rises
 part deviance_tests, estimates, overdispersion, predictions, summary
 
 // `information` gives the coefficients' variances for a dispersion of 1, and `pearson` is the sum
-// of the squared Pearson residuals. `case_count` is the sum of the rows' sizes.
+// of the squared Pearson residuals. `case_count` is the sum of the rows' sizes. `problem` has none
+// of the `skipped` rows.
 pub type Model {
   scalings: List<Scaling>,
   problem: Problem,
@@ -23,6 +24,7 @@ pub type Model {
   information: Triangle,
   pearson: F64,
   case_count: F64,
+  skipped: List<Int>,
 }
   claim @descent.is_measured_on(@problem), @descent.is_sound()
 
@@ -47,6 +49,7 @@ pub fn assemble(
   take scalings: List<Scaling>,
   take problem: Problem,
   take descent: Descent,
+  take skipped: List<Int>,
 ) -> Model {
   proved require descent.is_measured_on(problem), descent.is_sound()
 
@@ -60,10 +63,13 @@ pub fn assemble(
   }))
 
   case_count = math.sum(sizes)
-  Model { scalings, problem, descent, information, pearson, case_count }
+  Model { scalings, problem, descent, information, pearson, case_count, skipped }
 }
 
 pub fn Model.family(self) -> Family { @problem.family }
+
+// The numbers of the rows that were skipped for a missing value, in order, counting from 1.
+pub fn Model.skipped_rows(self) -> [Int] { @skipped }
 
 fn Model.position(self, name: Str) -> Int? { @scalings.find_where(scaling => scaling.name == name) }
 
@@ -99,7 +105,7 @@ pub fn Model.deviances(self) -> [F64] {
   @descent.deviances
 }
 
-// The number of rows, less the number of coefficients.
+// The number of rows that were fitted, less the number of coefficients.
 pub fn Model.residual_degrees(self) -> Int { @problem.outcomes.size - @problem.columns.size }
 
 // How many times as much the outcomes vary as a dispersion of 1 would allow, by Pearson's

@@ -151,7 +151,7 @@ fn Model.refit_on_groups(self) -> Model? {
   }
 
   descent = solver.solve(problem, default_max_steps) catch NotConverged(_) { return none }
-  assemble(@scalings, problem, descent)
+  assemble(@scalings, problem, descent, @skipped)
 }
 
 // A row that expects fewer yeses than this, or fewer noes, expects almost none.

@@ -1,6 +1,6 @@
 // Data that the tests share. reference.py works out the values that they expect of it.
 
-import glm { Family, Model, Predictor }
+import glm { Family, Interval, Model, Predictor }
 
 pub data Sample {
   family: Family,
@@ -12,6 +12,10 @@ pub data Sample {
 
 pub fn Sample.fit(self) -> Model {
   glm.fit(@family, @predictors, @outcomes, @exposures, sizes: @sizes)
+}
+
+pub fn Sample.fit_skipping(self) -> Model {
+  glm.fit(@family, @predictors, @outcomes, @exposures, sizes: @sizes, skip_incomplete: true)
 }
 
 // The same rows with exposures of 1, 2, 3, 4, 1 and so on, which no intercept can make up for.
@@ -45,6 +49,8 @@ pub fn table_of(family: Family, xs: [Int], totals: [Int], sizes: [Int]) -> Sampl
 
 // The numbers to four decimal places.
 pub fn rounded(values: [F64]) -> Text { values.map(value => value.to_fixed(4)).join(" ") }
+
+pub fn shown(interval: Interval) -> Text { rounded([interval.value, interval.low, interval.high]) }
 
 // Deaths out of 20 at each of four doses.
 pub fn doses() -> Sample { table_of(:logistic, [1, 2, 3, 4], [2, 9, 13, 19], [20; 4]) }

@@ -2,11 +2,9 @@
 
 import random
 
-import glm { Family, Interval, Length, Predictor }
+import glm { Family, Length, Predictor }
 
-import ./samples { Sample, agree, column, doses, floats, rounded, table_of }
-
-fn shown(interval: Interval) -> Text { rounded([interval.value, interval.low, interval.high]) }
+import ./samples { Sample, agree, column, doses, floats, rounded, shown, table_of }
 
 test "a dose table gets the answers of its cases, and a deviance and dispersion of its own" {
   model = doses().fit()
