@@ -2,7 +2,8 @@
 
 part of model
 
-// A table of the ratios with their intervals, then the deviance test, and any warning.
+// A table of the ratios with their intervals, then the deviance test, any skipped rows and any
+// warning.
 pub fn Model.summary(self, level: Level = 0.95) -> Text {
   percent = (100.0 * level).round_to(6)
   var rows: List<List<Text>> = [
@@ -27,6 +28,11 @@ pub fn Model.summary(self, level: Level = 0.95) -> Text {
   text.add(
     "down from {@null_deviance().to_fixed(2)} (p-value {p_text(@test_against_null().p_value)})"
   )
+  if not @skipped.is_empty() {
+    given = @problem.outcomes.size + @skipped.size
+    text.add("\nSkipped {@skipped.size} of {given} rows for missing values")
+  }
+
   if @overdispersion() is some(warning) { text.add("\nWarning: {warning}") }
   text
 }

@@ -123,3 +123,23 @@ test "an impossible outcome is reported even in an incomplete row" {
   yeses = Sample { ..with_x(:logistic, [0, hole, 2], [11, 11, 11]), sizes: [hole, 10, 10] }
   expect yeses.fit_skipping() fails :impossible_outcomes(:logistic, [2, 3])
 }
+
+test "the summary counts the skipped rows, after the deviance" {
+  expect shifts().fit_skipping().summary().lines() == [
+    "       rate ratio  95% low  95% high  p-value",
+    "night      2.6683   1.4844    4.7964   0.0010",
+    "Deviance 0.22 on 4 degrees of freedom, down from 12.05 (p-value 0.0006)",
+    "Skipped 2 of 8 rows for missing values",
+  ]
+}
+
+test "the line about skipping comes before a warning" {
+  lines = with_x(:poisson, [0, 0, hole, 1, 1], [1, 40, 7, 2, 90]).fit_skipping().summary().lines()
+  expect lines.size == 5 and lines[3] == "Skipped 1 of 5 rows for missing values"
+  expect lines[2].starts_with("Deviance") and lines[4].starts_with("Warning")
+}
+
+test "the summary says nothing of skipping if no row was skipped" {
+  summary = doses().fit_skipping().summary()
+  expect summary == doses().fit().summary() and not summary.contains("Skipped")
+}
