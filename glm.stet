@@ -7,10 +7,10 @@ import ./fitting/design { Scaling }
 import ./fitting/errors
 import ./fitting/family as families
 import ./fitting/input {
-  are_valid_exposures, are_valid_outcomes, are_valid_sizes, are_well_formed, is_possible,
+  are_valid_exposures, are_valid_outcomes, are_valid_sizes, are_well_formed, has_impossible,
   lists_impossible,
 }
-import ./fitting/missing { CompleteRows }
+import ./fitting/missing { CompleteRows, are_row_numbers, is_incomplete }
 import ./fitting/model
 import ./fitting/separation { is_one_sided, lists_splitters, splits }
 import ./fitting/solver { Problem, never_rises }
@@ -50,37 +50,53 @@ pub fn fit(
   skip_incomplete: Bool = false,
 ) -> Model fails InputError | Separation | NotConverged {
   claim (fails InputError.impossible_outcomes(_, _))
-    == (any at in 0..outcomes.size { not is_possible(family, outcomes, sizes, at) })
+    == has_impossible(family, outcomes, sizes, skip_incomplete)
   claim if fails InputError.impossible_outcomes(_, rows) {
-    lists_impossible(rows, family, outcomes, sizes)
+    lists_impossible(rows, family, outcomes, sizes, skip_incomplete)
   }
 
+  // The model lists the incomplete rows if it was asked to skip them, and no other.
+  claim if succeeds {
+    are_row_numbers(result.skipped_rows(), outcomes.size) and every at in 0..outcomes.size {
+      result.skipped_rows().has(at + 1)
+        == (skip_incomplete and is_incomplete(predictors, outcomes, exposures, sizes, at))
+    }
+  }
+
+  // The other claims are about the rows that aren't skipped.
+  spec used = missing.rows_to_fit(predictors, outcomes, exposures, sizes, skip_incomplete)
+  spec row_count = used.outcomes.size
+
   // Outcomes that are all on one side, or that one predictor separates, never get a Model.
-  spec is_same = is_one_sided(family, outcomes, sizes)
-  spec is_split = any predictor in predictors { splits(family, predictor.values, outcomes, sizes) }
+  spec is_same = is_one_sided(family, used.outcomes, used.sizes)
+  spec is_split = any predictor in used.predictors {
+    splits(family, predictor.values, used.outcomes, used.sizes)
+  }
+
   claim if is_same or is_split { fails }
 
   // The cause is named unless the data is bad, and is never given for any other data.
-  spec is_valid = are_valid_outcomes(family, outcomes, sizes)
-    and are_well_formed(predictors, outcomes.size)
-    and are_valid_exposures(exposures, outcomes.size)
-    and are_valid_sizes(sizes, outcomes.size)
+  spec is_valid = not has_impossible(family, outcomes, sizes, skip_incomplete)
+    and are_valid_outcomes(family, used.outcomes, used.sizes)
+    and are_well_formed(used.predictors, row_count)
+    and are_valid_exposures(used.exposures, row_count)
+    and are_valid_sizes(used.sizes, row_count)
   claim (fails Separation.same_outcomes) == (is_valid and is_same)
   claim (fails Separation.separated_by(_)) == (is_valid and is_split and not is_same)
   claim if fails Separation.separated_by(names) {
-    lists_splitters(names, family, predictors, outcomes, sizes)
+    lists_splitters(names, family, used.predictors, used.outcomes, used.sizes)
   }
 
   // Bad data never gets a Model, and good data is only called bad if a predictor is redundant.
-  spec has_enough_rows = outcomes.size > predictors.size + if family == :gamma { 1 } else { 0 }
+  spec has_enough_rows = row_count > predictors.size + if family == :gamma { 1 } else { 0 }
   claim if not (is_valid and has_enough_rows) { fails }
   claim if is_valid and has_enough_rows and fails InputError(error) {
     error is :redundant_predictor(_)
   }
 
-  // A model's deviance is that of its own coefficients, on the very rows that it was given.
+  // A model's deviance is that of its own coefficients, on those very rows.
   claim if succeeds {
-    result.is_measured_on(family, predictors, outcomes, exposures, sizes)
+    result.is_measured_on(family, used.predictors, used.outcomes, used.exposures, used.sizes)
   }
 
   // A fit that's cut short hadn't made things worse either.

@@ -27,13 +27,40 @@ pub spec fn is_possible(family: Family, outcomes: [F64], sizes: [F64]?, at: Int)
   }
 }
 
+// Where an outcome may be missing, a missing one isn't impossible.
+pub spec fn is_impossible(
+  family: Family,
+  outcomes: [F64],
+  sizes: [F64]?,
+  may_be_missing: Bool,
+  at: Int,
+) -> Bool {
+  outcome = outcomes.get(at) else return false
+  not is_possible(family, outcomes, sizes, at) and not (may_be_missing and outcome.is_nan())
+}
+
+pub spec fn has_impossible(
+  family: Family,
+  outcomes: [F64],
+  sizes: [F64]?,
+  may_be_missing: Bool,
+) -> Bool {
+  any at in 0..outcomes.size { is_impossible(family, outcomes, sizes, may_be_missing, at) }
+}
+
 // Whether `rows` has the number of every impossible outcome, in order, and nothing else.
-pub spec fn lists_impossible(rows: [Int], family: Family, outcomes: [F64], sizes: [F64]?) -> Bool {
+pub spec fn lists_impossible(
+  rows: [Int],
+  family: Family,
+  outcomes: [F64],
+  sizes: [F64]?,
+  may_be_missing: Bool,
+) -> Bool {
   (every row in rows {
-    1 <= row <= outcomes.size and not is_possible(family, outcomes, sizes, row - 1)
+    is_impossible(family, outcomes, sizes, may_be_missing, row - 1)
   })
     and (every at in 0..outcomes.size {
-      is_possible(family, outcomes, sizes, at) or rows.has(at + 1)
+      if is_impossible(family, outcomes, sizes, may_be_missing, at) { rows.has(at + 1) }
     })
     and (every at in 1..rows.size { rows[at - 1] < rows[at] })
 }
@@ -48,9 +75,11 @@ pub fn check_outcomes(
   sizes: [F64]? = none,
   may_be_missing: Bool = false,
 ) {
-  claim succeeds == are_valid_outcomes(family, outcomes, sizes)
+  claim if not may_be_missing { succeeds == are_valid_outcomes(family, outcomes, sizes) }
+  claim (fails InputError.impossible_outcomes(_, _))
+    == has_impossible(family, outcomes, sizes, may_be_missing)
   claim if fails InputError.impossible_outcomes(_, rows) {
-    lists_impossible(rows, family, outcomes, sizes)
+    lists_impossible(rows, family, outcomes, sizes, may_be_missing)
   }
 
   if outcomes.is_empty() { fail InputError.no_rows }
@@ -164,6 +193,8 @@ pub fn checked_offsets(exposures: [F64]?, row_count: Size) -> List<F64> {
 
 // Returns the numbers, counting from 1, of the rows that match. `matches` is given an index.
 internal fn rows_where(row_count: Size, matches: pure fn(Int) -> Bool) -> List<Int> {
+  claim every at in 0..row_count { result.has(at + 1) == matches(at) }
+
   var rows = List<Int>()
   for at in 0..row_count {
     if matches(at) { rows.push(at + 1) }

@@ -14,8 +14,21 @@ pub data CompleteRows {
   skipped: List<Int>,
 }
 
+pub spec fn line_up(
+  predictors: [Predictor],
+  exposures: [F64]?,
+  sizes: [F64]?,
+  row_count: Int,
+) -> Bool {
+  (every predictor in predictors { predictor.values.size == row_count })
+    and (if exposures is some(given) { given.size == row_count })
+    and (if sizes is some(given) { given.size == row_count })
+}
+
 // Until the lists line up, there's no telling which values belong to an incomplete row.
 pub fn check_lengths(predictors: [Predictor], exposures: [F64]?, sizes: [F64]?, expected: Size) {
+  claim succeeds == line_up(predictors, exposures, sizes, expected)
+
   for predictor in predictors {
     if mismatch(predictor.values, expected) is some(length) {
       fail InputError.wrong_predictor_length(predictor.name, length)
@@ -31,13 +44,60 @@ fn mismatch(values: [F64]?, expected: Size) -> Length? {
   if found == expected { none } else { Length { expected, found } }
 }
 
-// The lists have to have passed `check_lengths`.
+spec fn is_missing(values: [F64]?, at: Int) -> Bool {
+  values?.get(at) is some(value) and value.is_nan()
+}
+
+pub spec fn is_incomplete(
+  predictors: [Predictor],
+  outcomes: [F64],
+  exposures: [F64]?,
+  sizes: [F64]?,
+  at: Int,
+) -> Bool {
+  is_missing(outcomes, at)
+    or is_missing(exposures, at)
+    or is_missing(sizes, at)
+    or any predictor in predictors { is_missing(predictor.values, at) }
+}
+
+// Whether these are the numbers of some of the rows, in order, with none repeated.
+pub spec fn are_row_numbers(rows: [Int], row_count: Int) -> Bool {
+  (every row in rows { 1 <= row <= row_count })
+    and every at in 1..rows.size { rows[at - 1] < rows[at] }
+}
+
+// Whether `picked` has just the values in these rows, or neither list was given.
+spec fn is_picked(picked: [F64]?, values: [F64]?, rows: [Int]) -> Bool {
+  given = values else return picked is none
+  found = picked else return false
+  found.size == rows.size
+    and every at, row in rows { identical(some(found[at]), given.get(row - 1)) }
+}
+
 pub fn CompleteRows.new(
   predictors: [Predictor],
   outcomes: [F64],
   exposures: [F64]?,
   sizes: [F64]?,
 ) -> CompleteRows {
+  proved require line_up(predictors, exposures, sizes, outcomes.size)
+
+  claim are_row_numbers(result.kept, outcomes.size), are_row_numbers(result.skipped, outcomes.size)
+  claim every at in 0..outcomes.size {
+    result.skipped.has(at + 1) == is_incomplete(predictors, outcomes, exposures, sizes, at)
+  }
+
+  // No row is lost without being listed, and no value ends up beside another row's.
+  claim every at in 0..outcomes.size { result.kept.has(at + 1) != result.skipped.has(at + 1) }
+  claim is_picked(result.outcomes, outcomes, result.kept),
+    is_picked(result.exposures, exposures, result.kept),
+    is_picked(result.sizes, sizes, result.kept)
+  claim result.predictors.size == predictors.size and every at, picked in result.predictors {
+    picked.name == predictors[at].name
+      and is_picked(picked.values, predictors[at].values, result.kept)
+  }
+
   has_hole = List.filled_by(outcomes.size, at => {
     outcomes[at].is_nan()
       or (exposures is some(given) and given[at].is_nan())
@@ -60,3 +120,31 @@ pub fn CompleteRows.new(
 }
 
 fn pick(values: [F64], rows: [Int]) -> List<F64> { rows.map(row => values[row - 1]) }
+
+// The rows that a fit goes by. Lists that don't line up are left whole, to be refused.
+pub spec fn rows_to_fit(
+  predictors: [Predictor],
+  outcomes: [F64],
+  exposures: [F64]?,
+  sizes: [F64]?,
+  skip_incomplete: Bool,
+) -> Lists {
+  if not (skip_incomplete and line_up(predictors, exposures, sizes, outcomes.size)) {
+    return Lists { predictors, outcomes, exposures, sizes }
+  }
+
+  rows = CompleteRows(predictors, outcomes, exposures, sizes)
+  Lists {
+    predictors: rows.predictors,
+    outcomes: rows.outcomes,
+    exposures: rows.exposures,
+    sizes: rows.sizes,
+  }
+}
+
+pub spec data Lists {
+  predictors: List<Predictor>,
+  outcomes: List<F64>,
+  exposures: List<F64>?,
+  sizes: List<F64>?,
+}
