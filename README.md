@@ -85,6 +85,8 @@ Deviance 1.36 on 2 degrees of freedom, down from 36.09 (p-value <0.0001)
 
 Intervals are Wald intervals. A gamma model estimates its dispersion, and so uses t and F where the others use the normal and chi-square. A level has to be between 0 and 1, and any other is a panic.
 
+**Yeses in a row that expects almost none bring no warning, however many there are.** A row that expects under 0.01 yeses is left out of the warning's test, even if it has 20, and the same goes for noes. It's still fitted, so it can pull the fit far enough from the other rows that they bring one.
+
 A fit of a million rows took about 2 seconds with 10 predictors, and 6 with 30. A model keeps a copy of its rows. If a logistic table has some rows of size 1, `overdispersion()` and `summary()` each take about as long as the fit.
 
 ## What's proved

@@ -100,6 +100,12 @@ test "a surprise in a row that expects almost none brings no warning" {
   expect quoted(with_rows(steady(), 1, 0.0, yeses, 10.0, exposure)) == []
 }
 
+test "a flood of yeses where almost none are expected only warns by dragging the other rows' fit" {
+  large = table_of(:logistic, [0, 0, 1, 1], [1990, 2010, 2990, 3010], [5000; 4])
+  expect quoted(with_rows(large, 1, 0.0, 20.0, 50.0, 1e-4)) == []
+  expect quoted(with_rows(steady(), 1, 0.0, 20.0, 50.0, 1e-4)) != []
+}
+
 // Counts the yeses by skipping the runs of noes between them.
 fn draw_yeses(edit rng: random.Rng, size: F64, log_odds: F64) -> F64 {
   if log_odds > 0.0 { return size - draw_yeses(edit rng, size, -log_odds) }
