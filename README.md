@@ -1,6 +1,6 @@
 # glm
 
-Logistic, Poisson and gamma regressions for Stet programs, fitted by reweighted least squares. It gives odds or rate ratios with their intervals, predictions, deviance tests, and a warning when counts or yeses vary more than the model allows. A row can be one case, or stand for many. Data that would drive a coefficient to infinity is refused, and the cause is named unless a far outlier hides it.
+Logistic, Poisson and gamma regressions for Stet programs, fitted by reweighted least squares. It gives odds or rate ratios with their intervals, predictions, deviance tests, and a warning when counts or yeses vary more than the model allows. A row can be one case, or stand for many, and rows with a missing value can be skipped. Data that would drive a coefficient to infinity is refused, and the cause is named unless a far outlier hides it.
 
 Add it to your project with `stet add DIR stats/glm`, where DIR is this folder.
 
@@ -29,7 +29,7 @@ demo/main.stet is a longer example, on real data.
 
 ## Fitting
 
-`glm.fit(family, predictors, outcomes, exposures = none, max_steps = 100, sizes = none)` fits an intercept and a coefficient for each predictor.
+`glm.fit(family, predictors, outcomes, exposures = none, max_steps = 100, sizes = none, skip_incomplete = false)` fits an intercept and a coefficient for each predictor.
 
 | Family | Outcomes | A ratio compares | An exposure multiplies |
 |-|-|-|-|
@@ -45,7 +45,40 @@ You only get a `Model` if the fit converged. Otherwise the call fails with one o
 | `Separation` | No finite coefficients fit best. `:separated_by(names)` lists each predictor that separates the outcomes by itself, `:separated_by_combination(names)` lists some that do so together, and `:same_outcomes` means that all are yes, no or 0. |
 | `NotConverged` | The steps ran out, or floats ran out of precision. It holds the deviances so far. |
 
-**Remove rows that have a code for "unknown",** such as 999999999, before you fit. A code is just a number here, and is fitted as one. The limit for a far outlier is about 10^5 times the predictor's usual values. Beyond that a fit may fail, or name the wrong cause: from about 10^8 a good predictor can be called redundant, and from about 10^10 the verdict on a separating combination is often wrong.
+## Missing values
+
+A value is missing if it's NaN. A fit refuses it, unless you pass `skip_incomplete: true`. Then it skips each row whose outcome, exposure, size or any predictor is missing, and fits the rest.
+
+```stet
+unknown = F64.nan()
+night = Predictor { name: "night", values: [0, 0, unknown, 0, 1, 1, 1, 1] }
+calls: List<F64> = [4, 7, 30, 5, 12, 9, 3, 16]
+hours: List<F64> = [8, 12, 9, 10, 8, 6, unknown, 12]
+
+model = glm.fit(:poisson, [night], calls, exposures: hours, skip_incomplete: true)
+Console.print(model.summary())
+Console.print("{model.skipped_rows()}")
+```
+```text
+       rate ratio  95% low  95% high  p-value
+night      2.6683   1.4844    4.7964   0.0010
+Deviance 0.22 on 4 degrees of freedom, down from 12.05 (p-value 0.0006)
+Skipped 2 of 8 rows for missing values
+[3, 7]
+```
+
+- Infinity isn't missing, and nor is an exposure or a size of 0. Lists of the wrong length are still refused, and so is an impossible outcome, even in an incomplete row.
+- A failure numbers the rows as you gave them. If no row is left, the fit fails with `:no_rows`.
+- `test_without` uses the same rows as its model, even if it drops the only predictors that had holes.
+- `predict` always refuses a missing value.
+
+**Turn a code for "unknown", such as 999999999, into a missing value** before you fit.
+
+```stet
+ages = coded_ages.map(age => if age == 999999999.0 { F64.nan() } else { age })
+```
+
+Otherwise a code is just a number, and is fitted as one. The limit for a far outlier is about 10^5 times the predictor's usual values. Beyond that a fit may fail, or name the wrong cause: from about 10^8 a good predictor can be called redundant, and from about 10^10 the verdict on a separating combination is often wrong.
 
 ## Tables
 
@@ -81,7 +114,8 @@ Deviance 1.36 on 2 degrees of freedom, down from 36.09 (p-value <0.0001)
 | `test_goodness_of_fit()` | A deviance test of the fit of a Poisson model, or of a logistic one whose sizes are all 2 or more. It's for rows that expect about 5 or more events, or 5 each of yeses and noes |
 | `deviance()`, `null_deviance()`, `deviances()` | The misfit at the end, with no predictors, and from there after each accepted step |
 | `dispersion()`, `residual_degrees()` | Pearson's estimate of the dispersion, and its degrees of freedom |
-| `summary(level)` | A table to print, with the warning if there is one |
+| `skipped_rows()` | The numbers of the rows that were skipped, in order, counting from 1 |
+| `summary(level)` | A table to print, with a count of any skipped rows, and the warning if there is one |
 
 Intervals are Wald intervals. A gamma model estimates its dispersion, and so uses t and F where the others use the normal and chi-square. A level has to be between 0 and 1, and any other is a panic.
 
@@ -91,9 +125,10 @@ A fit of a million rows took about 2 seconds with 10 predictors, and 6 with 30. 
 
 ## What's proved
 
-Each of these holds for every call that doesn't panic.
+Each of these holds for every call that doesn't panic. With skipping, those on other bad data, separation, outcomes on one side and deviance are about the complete rows.
 
-- **Impossible outcomes.** `fit` fails with `:impossible_outcomes` exactly when an outcome is impossible for the family, or is more yeses than its row's valid size, and lists the number of every such row, in order, and no other.
+- **Skipped rows.** If you ask for skipping, a model lists every incomplete row, in order and once, and no other. It's fitted on all the other rows, each with its own values. If you don't ask, it lists none, and is fitted on every row.
+- **Impossible outcomes.** `fit` fails with `:impossible_outcomes` exactly when an outcome is impossible for the family, or is more yeses than its row's valid size, and lists the number of every such row, in order, and no other. With skipping, that covers the incomplete rows too, but a missing outcome isn't impossible.
 - **Other bad data.** Data never gets a model if it has a predictor that isn't finite, an exposure that isn't finite and above 0, a size that isn't a whole number of 1 or more, a wrong length, a repeated name or too few rows. Any other data with possible outcomes is only an `InputError` for a redundant predictor. Judging which predictors are redundant is only tested.
 - **Separation by one predictor.** If one predictor separates yes from no, with or without ties at the boundary, the fit never returns a model. A row with some yeses and some noes counts as both. The same goes for a predictor that isn't constant and has every count above 0 at its lowest value, or every one at its highest. Unless the data is malformed or is `:same_outcomes`, the failure names every such predictor, and no other. No other data fails with `:separated_by`.
 - **Outcomes on one side.** Data that's all yes, all no or all 0 never gets a model. It fails with `:same_outcomes` unless it's malformed, and no other data does.
@@ -110,6 +145,7 @@ Nothing proves that good data ever gets a model, or that a converged fit is the 
 - On random data: that a converged fit is the best one, and that its deviance, dispersion, standard errors and predictions are what the textbook's formulas give for its `coefficients()`, with and without sizes.
 - That the unit of exposure changes only the baseline.
 - That a table gets the same answers and the same separation as its cases do in separate rows, on random data, and that sizes of 1 are the same as none.
+- That a fit which skips rows has exactly the ratios, intervals, tests, warning and predictions of its complete rows alone, or the same failure with the rows numbered as you gave them, on random data. The summary's line about skipping is tested by examples, and test/many_holes.stet tries a million rows.
 - That groups with up to 10^12 cases fit beside groups of a few.
 - Separation by two or three predictors together, and the names that are given, against an exact search on small grids, with and without sizes. Beside a far outlier the cause is sometimes missed (NOTES.md), but in tests such data has never got a model.
 - That about 5% of true Poisson samples get the warning and about 95% of their intervals hold the truth, by simulation, and that counts with a hidden cause get the warning, even among many rows that expect almost no events. With very rare events, about 11% of true samples get it (NOTES.md).
