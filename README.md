@@ -125,19 +125,19 @@ A fit of a million rows took about 2 seconds with 10 predictors, and 6 with 30. 
 
 ## What's proved
 
-Each of these holds for every call that doesn't panic. With skipping, those on other bad data, separation, outcomes on one side and deviance are about the complete rows.
+Each of these holds for every call that doesn't panic. If you skip rows, the first two are about all the rows that you gave, and the rest are about the rows that are left.
 
-- **Skipped rows.** If you ask for skipping, a model lists every incomplete row, in order and once, and no other. It's fitted on all the other rows, each with its own values. If you don't ask, it lists none, and is fitted on every row.
+- **Skipped rows.** If you ask for skipping, a model lists every incomplete row, in order and once, and no other. It holds all the other rows, each with its own values. If you don't ask, it lists none, and holds every row. That its answers are those of the complete rows alone is only tested.
 - **Impossible outcomes.** `fit` fails with `:impossible_outcomes` exactly when an outcome is impossible for the family, or is more yeses than its row's valid size, and lists the number of every such row, in order, and no other. With skipping, that covers the incomplete rows too, but a missing outcome isn't impossible.
-- **Other bad data.** Data never gets a model if it has a predictor that isn't finite, an exposure that isn't finite and above 0, a size that isn't a whole number of 1 or more, a wrong length, a repeated name or too few rows. Any other data with possible outcomes is only an `InputError` for a redundant predictor. Judging which predictors are redundant is only tested.
-- **Separation by one predictor.** If one predictor separates yes from no, with or without ties at the boundary, the fit never returns a model. A row with some yeses and some noes counts as both. The same goes for a predictor that isn't constant and has every count above 0 at its lowest value, or every one at its highest. Unless the data is malformed or is `:same_outcomes`, the failure names every such predictor, and no other. No other data fails with `:separated_by`.
-- **Outcomes on one side.** Data that's all yes, all no or all 0 never gets a model. It fails with `:same_outcomes` unless it's malformed, and no other data does.
+- **Other bad data.** Data never gets a model if it has a predictor that isn't finite, an exposure that isn't finite and above 0, a size that isn't a whole number of 1 or more, a wrong length, a repeated name or too few rows. Data with none of these faults and no impossible outcome never gets an `InputError`, unless a predictor is judged redundant. That judgment is only tested, and so are the fault and the rows that these failures name.
+- **Separation by one predictor.** If one predictor separates yes from no, with or without ties at the boundary, the fit never returns a model. A row with some yeses and some noes counts as both. The same goes for a predictor that isn't constant and has every count above 0 at its lowest value, or every one at its highest. Unless the data is also bad, or all on one side, the failure names every such predictor, and no other. No other data fails with `:separated_by`.
+- **Outcomes on one side.** Data that's all yes, all no or all 0 never gets a model. It fails with `:same_outcomes` unless it's also bad, and no other data does.
 - **Deviance never rises,** in a model's `deviances()` or in a `NotConverged`. A model's deviances run from `null_deviance()`, which is finite, to `deviance()`, which is no higher. That the first is the best with no predictors is only tested.
 - **A model's deviance is that of its own coefficients,** on the family, outcomes, sizes, exposures and predictors that you gave. The proof is about the coefficients that the model keeps, which are for scaled and centered predictors. The scaling, the way back to your units in `coefficients()`, and the formula for deviance are only tested.
 - **A warning** only comes from a Poisson model, or a logistic one with a size of 2 or more, that has degrees of freedom left. It quotes a dispersion above 1 and a p-value below 0.05. Where every row expects at least five events, or five yeses and five noes out of ten or more, that dispersion is exactly `dispersion()`. Working out the expectations and those two numbers, and that a warning comes when it should, are only tested.
 - **No prediction from bad rows.** `predict` only answers if it has finite values for each of the model's predictors, and any exposures are valid. It then gives one prediction for each row. Their values, and that good rows are never refused, are only tested.
 
-Nothing proves that good data ever gets a model, or that a converged fit is the best. So `NotConverged` and `:separated_by_combination` are only tested to come when they should.
+Three things that you might expect aren't proved: that good data gets a model, that a converged fit is the best, and that data which several predictors separate together is refused. So `NotConverged` doesn't show that your data is at fault, and getting a model doesn't rule out a separating combination. REVIEWS.md shows both happening.
 
 ## What's only tested
 
