@@ -1,5 +1,7 @@
 // Groups that each have yeses and noes, and a coefficient of their own, always have a best fit.
 
+import random
+
 import glm { Predictor }
 
 import ./samples { Sample, agree, column, floats }
@@ -22,4 +24,40 @@ test "a yes and a no with different exposures fit beside a large group with few 
 
   // The pair's best odds are 2 and 1/2, and the large group's are 1/999.
   expect agree([sample.fit().estimates()[0].ratio.value], [499.5])
+}
+
+// The first group has up to `most_cases` in a row, and each of the others has that or very few.
+// A group has a row of yeses and a row of noes, each with its own exposure.
+fn random_groups(edit rng: random.Rng, most_cases: F64) -> Sample {
+  groups = List.filled_by(2 * (2 + rng.below(3)), row => row / 2)
+  is_small = groups.map(_ => rng.chance(0.7))
+  sizes = groups.map(group => {
+    (if group > 0 and is_small[group] { 3.0 } else { most_cases }).pow(rng.float()).floor()
+  })
+
+  Sample {
+    family: :logistic,
+    predictors: indicators(groups),
+    outcomes: List.filled_by(sizes.size, row => if row % 2 == 0 { sizes[row] } else { 0.0 }),
+    exposures: groups.map(_ => rng.normal().exp()),
+    sizes,
+  }
+}
+
+// Whether a model of `random_groups` is the best, which is when each group's row of noes expects as
+// many yeses as its row of yeses expects noes.
+fn is_best(model: glm.Model, groups: Sample) -> Bool {
+  chances = model.predict(groups.predictors, groups.exposures).map(each => each.value)
+  sizes = groups.sizes else panic("the groups are a table")
+  List.filled_by(sizes.size / 2, group => 2 * group).all(row => {
+    agree([sizes[row] * (1.0 - chances[row])], [sizes[row + 1] * chances[row + 1]], 1e-5)
+  })
+}
+
+test "a table of groups gets its best fit, whatever their exposures" (seed: u32) {
+  var rng = random.new(seed)
+  for _ in 0..20 {
+    groups = random_groups(edit rng, 1e6)
+    expect is_best(groups.fit(), groups)
+  }
 }
