@@ -176,7 +176,9 @@ fn next_step(problem: Problem, descent: Descent) -> Step? {
 
 // In a table of yeses, the large rows can gain enough to pay for a step that throws a small row far
 // to the wrong side. Its weight would vanish there, and no later step could bring it back. So this
-// shortens the step until no row moves against one of its cases by over |log odds| + 2.
+// shortens the step until no row moves against one of its cases by over |log odds| + 1, or 4 if
+// that's more. From 1 on the wrong side, a row asks for a step of less than 4. From 2, it can ask
+// for one that's shortened too, and a yes and a no then swing back and forth forever.
 fn within_reach(problem: Problem, coefficients: [F64], change: [F64]) -> List<F64> {
   Problem { family, columns, outcomes, sizes, .. } = problem
   if family != :logistic or sizes.all(size => size == 1.0) { return change }
@@ -185,7 +187,7 @@ fn within_reach(problem: Problem, coefficients: [F64], change: [F64]) -> List<F6
   var fraction = 1.0
   for at, moved in combine(columns, change, List.filled(linear.size, 0.0)) {
     loses = if moved > 0.0 { outcomes[at] < sizes[at] } else { outcomes[at] > 0.0 }
-    reach = linear[at].abs() + 2.0
+    reach = max(linear[at].abs() + 1.0, 4.0)
     if loses and moved.abs() > reach { fraction = min(fraction, reach / moved.abs()) }
   }
 
