@@ -4,7 +4,7 @@ import random
 
 import glm { Predictor }
 
-import ./samples { Sample, agree, column, floats }
+import ./samples { Sample, agree, column, floats, runs, shown }
 
 // A predictor for each group but the first. `groups` has each row's group, counting from 0.
 fn indicators(groups: [Int]) -> List<Predictor> {
@@ -60,4 +60,57 @@ test "a table of groups gets its best fit, whatever their exposures" (seed: u32)
     groups = random_groups(edit rng, 1e6)
     expect is_best(groups.fit(), groups)
   }
+}
+
+// The table's cases, with a row for each.
+fn as_single_rows(groups: Sample) -> Sample {
+  sizes = groups.sizes else panic("the groups are a table")
+  Sample {
+    family: :logistic,
+    predictors: groups.predictors.map(each => Predictor {
+      ..each,
+      values: for_each_case(each.values, sizes),
+    }),
+    outcomes: List.filled_by(sizes.size, row => row).flat_map(row => {
+      yeses = groups.outcomes[row]
+      for_each_case([1.0, 0.0], [yeses, sizes[row] - yeses])
+    }),
+    exposures: groups.exposures.map(exposures => for_each_case(exposures, sizes)),
+  }
+}
+
+fn for_each_case(values: [F64], sizes: [F64]) -> List<F64> {
+  runs(List.filled_by(sizes.size, row => {
+    (sizes[row].to_int(0, 1_000_000) else panic("too many cases"), values[row])
+  }))
+}
+
+// A table with a row for each group.
+fn one_row_each(yeses: [Int], sizes: [Int]) -> Sample {
+  Sample {
+    family: :logistic,
+    predictors: indicators(List.filled_by(sizes.size, row => row)),
+    outcomes: floats(yeses),
+    sizes: floats(sizes),
+  }
+}
+
+test "rare yeses with one small group fit as single rows, with the table's ratios and intervals" {
+  (groups, ratios) = each(
+    (one_row_each([50, 450, 1], [50_000, 2000, 2]), [290.0323, 999.0]),
+    (one_row_each([50, 450, 1], [50_000, 500, 4]), [8991.0, 333.0]),
+    (one_row_each([5, 400, 9], [50_000, 500, 10]), [39_996.0, 89_991.0]),
+  )
+
+  found = as_single_rows(groups).fit().estimates().map(each => each.ratio)
+  expected = groups.fit().estimates().map(each => each.ratio)
+  expect agree(found.map(each => each.value), ratios, 1e-6)
+  expect agree(found.map(each => each.low), expected.map(each => each.low))
+  expect agree(found.map(each => each.high), expected.map(each => each.high))
+}
+
+test "the small group's interval is the one that's worked out by hand" {
+  found = as_single_rows(one_row_each([50, 450, 1], [50_000, 2000, 2])).fit().estimates()
+  expect shown(found[0].ratio) == "290.0323 215.6113 390.1405"
+  expect found[1].ratio.low.to_fixed(2) == "61.63" and found[1].ratio.high.to_fixed(2) == "16194.08"
 }
