@@ -114,3 +114,15 @@ test "the small group's interval is the one that's worked out by hand" {
   expect shown(found[0].ratio) == "290.0323 215.6113 390.1405"
   expect found[1].ratio.low.to_fixed(2) == "61.63" and found[1].ratio.high.to_fixed(2) == "16194.08"
 }
+
+test "groups get their best fit as single rows too, in about as many steps" (seed: u32) {
+  var rng = random.new(seed)
+  for _ in 0..3 {
+    groups = random_groups(edit rng, 5000.0)
+    model = as_single_rows(groups).fit()
+    expect is_best(model, groups)
+
+    // Rounding can decide whether the last step or two are taken.
+    expect model.deviances().size <= groups.fit().deviances().size + 2
+  }
+}
