@@ -137,8 +137,7 @@ fn descend(problem: Problem, start: [F64], max_steps: Size) -> Descent {
       return descent
     }
 
-    change = within_reach(problem, descent.coefficients, step.change)
-    if not descent.step_or_shorten(problem, change) { fail descent.stopped(:precision) }
+    if not descent.step_or_shorten(problem, step.change) { fail descent.stopped(:precision) }
   }
 
   is_stuck = descent.deviances.last_items(2) is [before, after] and before == after
@@ -151,7 +150,8 @@ fn Descent.stopped(self, reason: StopReason) -> NotConverged {
 
 data Step { change: List<F64>, is_last: Bool }
 
-// Solves one weighted fit, which gives Newton's step. Returns none if the numbers aren't finite.
+// Solves one weighted fit, which gives Newton's step, and keeps that within reach. Returns none if
+// the numbers aren't finite.
 fn next_step(problem: Problem, descent: Descent) -> Step? {
   claim if result is not none { descent.deviance().is_finite() }
 
@@ -171,19 +171,18 @@ fn next_step(problem: Problem, descent: Descent) -> Step? {
   is_last = math.dot(gradient, change) <= rounding_error(problem, descent, scores)
     and is_short(columns, change, linear)
     and is_trustworthy(columns, scores, linear, triangle)
-  Step { change, is_last }
+  Step { change: within_reach(problem, linear, change), is_last }
 }
 
-// In a table of yeses, the large rows can gain enough to pay for a step that throws a small row far
+// Among yeses and noes, a large group can gain enough to pay for a step that throws a small one far
 // to the wrong side. Its weight would vanish there, and no later step could bring it back. So this
 // shortens the step until no row moves against one of its cases by over |log odds| + 1, or 4 if
 // that's more. From 1 on the wrong side, a row asks for a step of less than 4. From 2, it can ask
 // for one that's shortened too, and a yes and a no then swing back and forth forever.
-fn within_reach(problem: Problem, coefficients: [F64], change: [F64]) -> List<F64> {
+fn within_reach(problem: Problem, linear: [F64], change: [F64]) -> List<F64> {
   Problem { family, columns, outcomes, sizes, .. } = problem
-  if family != :logistic or sizes.all(size => size == 1.0) { return change }
+  if family != :logistic { return change }
 
-  linear = problem.linear_predictors(coefficients)
   var fraction = 1.0
   for at, moved in combine(columns, change, List.filled(linear.size, 0.0)) {
     loses = if moved > 0.0 { outcomes[at] < sizes[at] } else { outcomes[at] > 0.0 }
