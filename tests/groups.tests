@@ -126,3 +126,8 @@ test "groups get their best fit as single rows too, in about as many steps" (see
     expect model.deviances().size <= groups.fit().deviances().size + 2
   }
 }
+
+test "a huge group that's fitted to the last digit doesn't keep a small one from converging" {
+  ratio = one_row_each([112_597_570, 17], [1_956_579_054, 20]).fit().estimates()[0].ratio
+  expect agree([ratio.value], [(17.0 / 3.0) / (112_597_570.0 / 1_843_981_484.0)])
+}
