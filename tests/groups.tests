@@ -131,3 +131,19 @@ test "a huge group that's fitted to the last digit doesn't keep a small one from
   ratio = one_row_each([112_597_570, 17], [1_956_579_054, 20]).fit().estimates()[0].ratio
   expect agree([ratio.value], [(17.0 / 3.0) / (112_597_570.0 / 1_843_981_484.0)])
 }
+
+test "each of many tables of a huge group and a smaller one gets its ratio, in any family" {
+  family = each(glm.Family.all)
+  var rng = random.new(1)
+  for _ in 0..40_000 {
+    sizes = [1e9 * (1e3).pow(rng.float()), 10.0 * (1e3).pow(rng.float())].map(size => size.floor())
+    totals = sizes.map(size => (size - 1.0).pow(rng.float()).floor())
+    averages = List.filled_by(2, row => {
+      totals[row] / if family == :logistic { sizes[row] - totals[row] } else { sizes[row] }
+    })
+
+    // Each row is given twice, since a gamma model needs one to spare.
+    model = glm.fit(family, indicators([0, 1, 0, 1]), totals + totals, sizes: sizes + sizes)
+    expect model.coefficients()[1].is_near((averages[1] / averages[0]).ln(), 1e-7)
+  }
+}
