@@ -168,7 +168,7 @@ fn next_step(problem: Problem, descent: Descent) -> Step? {
   change = triangle.solve(gradient)
   if not (descent.deviance().is_finite() and change.all(each => each.is_finite())) { return none }
 
-  is_last = math.dot(gradient, change) <= rounding_error(problem, descent, scores)
+  is_last = math.dot(gradient, change) <= rounding_error(problem, descent, scores, weights)
     and is_short(columns, change, linear)
     and is_trustworthy(columns, scores, linear, triangle)
   Step { change: within_reach(problem, linear, change), is_last }
@@ -196,14 +196,18 @@ fn within_reach(problem: Problem, linear: [F64], change: [F64]) -> List<F64> {
 // How far rounding may have moved the deviance, in its own sum and in the linear predictors. A gain
 // below this can't be seen, so it takes the place of a tolerance that the caller would have to
 // pick.
-fn rounding_error(problem: Problem, descent: Descent, scores: [F64]) -> F64 {
-  var total = descent.deviance() + math.sum_of(scores, score => score.abs())
-  total += weighted_size(problem.offsets, scores)
+fn rounding_error(problem: Problem, descent: Descent, scores: [F64], weights: [F64]) -> F64 {
+  // Each linear predictor is off by about epsilon times the size of its terms.
+  var terms = problem.offsets.map(offset => 1.0 + offset.abs())
   for at, column in problem.columns {
-    total += descent.coefficients[at].abs() * weighted_size(column, scores)
+    coefficient = descent.coefficients[at]
+    for row, value in column { terms[row] += (coefficient * value).abs() }
   }
 
-  16.0 * F64.epsilon() * total
+  // A row that's fitted exactly has a score of 0, and still loses by the square of its error.
+  squares =
+    math.sum_of_pairs(terms, weights, (size, weight) => F64.epsilon() * weight * size * size)
+  16.0 * F64.epsilon() * (descent.deviance() + weighted_size(terms, scores) + squares)
 }
 
 fn weighted_size(values: [F64], weights: [F64]) -> F64 {

@@ -152,6 +152,7 @@ test "a deviance is within its rounding error, however many rows are alike" (see
 
   problem = line(family, xs, repeated)
   descent = Descent { coefficients, deviances: [problem.deviance(coefficients)] }
-  allowed = rounding_error(problem, descent, List.filled(xs.size, 0.0))
+  zeros = List.filled(xs.size, 0.0)
+  allowed = rounding_error(problem, descent, scores: zeros, weights: zeros)
   expect descent.deviance().is_near(expected, allowed)
 }
