@@ -1,6 +1,8 @@
 // Decimals that are far from 0 are rounded by a large share of their spread. That rounding mustn't
 // be fitted.
 
+import random
+
 import glm { Predictor }
 
 import ./samples { floats, rounded }
@@ -26,4 +28,75 @@ test "a predictor that only varies by rounding is redundant, unless it separates
   x = Predictor { name: "x", values: [0.3, 0.3, 0.1 + 0.2, 0.3, 0.3, 0.1 + 0.2] }
   expect glm.fit(:poisson, [x], floats([4, 2, 9, 5, 3, 7])) fails :redundant_predictor("x")
   expect glm.fit(:logistic, [x], floats([0, 0, 1, 0, 0, 1])) fails :separated_by(["x"])
+}
+
+// Up to three columns of whole numbers, and then one that's a combination of them all plus `gaps`.
+// The first few rows keep all but the last independent.
+fn related_columns(edit rng: random.Rng, gaps: [Int]) -> List<List<Int>> {
+  spread = [4, 100, 10_000][rng.below(3)]
+  free = List.filled_by(1 + rng.below(3), at => {
+    List.filled_by(gaps.size, row => {
+      if row < 4 {
+        if row == at { spread } else { 0 }
+      } else {
+        rng.below(spread)
+      }
+    })
+  })
+
+  var last = copy gaps
+  for numbers in free {
+    factor = [-2, -1, 1, 3][rng.below(4)]
+    for row, number in numbers { last[row] += factor * number }
+  }
+
+  free + [last]
+}
+
+// Writes each column with up to `digits` digits, on a scale with its own zero and its own unit.
+// Thirds stand for values that were worked out, and not typed in.
+fn on_any_scales(edit rng: random.Rng, columns: [List<Int>], digits: Int) -> List<Predictor> {
+  List.filled_by(columns.size, at => {
+    origin = (rng.below(3) - 1) * rng.below((10).pow(digits))
+    decimals("x{at}", origin, columns[at], [1.0, 3.0, 10.0, 100.0, 1000.0][rng.below(5)])
+  })
+}
+
+test "on any scales, a predictor is redundant just when it is in whole numbers" (seed: u32) {
+  var rng = random.new(seed)
+  (digits, gap) = (each(4, 7, 10, 12), each(0, 1))
+  gaps = List.filled(5 + rng.below(40), 0) + [gap]
+  predictors = on_any_scales(edit rng, related_columns(edit rng, gaps), digits)
+  counts = gaps.map(_ => F64(1 + rng.below(9)))
+  if gap == 0 {
+    expect glm.fit(:poisson, predictors, counts) fails :redundant_predictor(name)
+      and name == "x{predictors.size - 1}"
+  } else {
+    expect glm.fit(:poisson, predictors, counts) succeeds
+  }
+}
+
+test "a difference of 1 part in 10^15 is rounding, and one of 1 in 10^14 isn't, even in one row" {
+  (size, row_count) = (each(1e-200, 0.3, -1.7e9, 1e200), each(4, 100_000))
+  counts = List.filled_by(row_count, row => F64(1 + row % 3))
+  (others, share) = (List.filled(row_count - 1, size), each(1e-15, 1e-14))
+  x = Predictor { name: "x", values: others + [size + size * share] }
+  if share == 1e-15 {
+    expect glm.fit(:poisson, [x], counts) fails :redundant_predictor("x")
+  } else {
+    expect glm.fit(:poisson, [x], counts) succeeds
+  }
+}
+
+test "a short length is redundant beside starts and ends that span years, in many rows" {
+  var rng = random.new(each(1..=8))
+  starts = List.filled_by(300_000, _ => rng.between(-100_000_000, 100_000_000))
+  lengths = starts.map(_ => rng.below(10))
+  predictors = [
+    decimals("start", 0, starts, 10.0),
+    decimals("end", 0, List.filled_by(starts.size, row => starts[row] + lengths[row]), 10.0),
+    decimals("length", 0, lengths, 10.0),
+  ]
+
+  expect glm.fit(:poisson, predictors, starts.map(_ => 1.0)) fails :redundant_predictor("length")
 }
