@@ -1,14 +1,20 @@
 // Turns predictors into the columns that are fitted. Each is scaled and centered first, so that a
 // year, a timestamp or a tiny unit costs no precision.
 
+import math
 import sorted
 
 import ./errors { InputError }
 import ./input { Predictor }
-import ./least_squares { Column, Triangle }
+import ./least_squares { Column, Triangle, combine }
 
-// How one predictor's values become its column.
-pub data Scaling { name: Text, exponent: Int, center: F64 }
+// A predictor's value may be off by this share of its size, from being written in decimals or from
+// a little arithmetic. Centering makes the value smaller, and leaves its error as it was.
+pub const rounding_share = 1e-15
+
+// How one predictor's values become its column. `largest` is the size of the largest, once it's
+// scaled and before it's centered.
+pub data Scaling { name: Text, exponent: Int, center: F64, largest: F64 }
 
 // Scaling by a power of two is exact. The center is a median, which an outlier can't drag away from
 // the other rows.
@@ -17,8 +23,9 @@ pub fn Scaling.new(predictor: Predictor) -> Scaling {
 
   var largest = 0.0
   for value in predictor.values { largest = max(largest, value.abs()) }
-  (_, exponent) = largest.frexp()
-  Scaling { name: predictor.name, exponent, center: median(predictor.values).ldexp(-exponent) }
+  (fraction, exponent) = largest.frexp()
+  center = median(predictor.values).ldexp(-exponent)
+  Scaling { name: predictor.name, exponent, center, largest: fraction }
 }
 
 pub fn Scaling.apply(self, value: F64) -> F64 { value.ldexp(-@exponent) - @center }
@@ -87,9 +94,40 @@ pub fn independent_columns(
   var columns: List<Column> = [ones]
   for at, scaling in scalings { columns.push(scaling.column(predictors[at])) }
 
-  if Triangle(columns, ones).first_dependent(redundancy_tolerance) is some(column) {
+  if first_redundant(columns, scalings) is some(column) {
     fail InputError.redundant_predictor(scalings[column - 1].name)
   }
 
   columns
+}
+
+fn first_redundant(columns: [Column], scalings: [Scaling]) -> Int? {
+  triangle = Triangle(columns, weights: columns[0])
+  dependent = triangle.first_dependent(redundancy_tolerance)
+  for column in 1..(dependent else columns.size) {
+    if adds_only_rounding(columns[..column + 1], scalings[..column], triangle) { return column }
+  }
+
+  dependent
+}
+
+// Whether rounding can account for all that the last column adds to the others.
+fn adds_only_rounding(columns: [Column], scalings: [Scaling], triangle: Triangle) -> Bool {
+  (last, row_count) = (columns.size - 1, columns[0].size)
+  (length, combination) = (triangle.unexplained(last), triangle.unexplained_combination(last))
+  rounding = rounding_share
+    * math.sum_of_pairs(scalings, combination[1..], (each, part) => each.largest * part.abs())
+
+  // Most columns add far too much to need a pass over the rows.
+  if length > rounding * F64(row_count) { return false }
+
+  // The triangle's own rounding grows with the rows, so a second fit takes out what it left in.
+  rough = combine(columns, combination, List.filled(row_count, 0.0))
+  others = columns[..last]
+  correction = triangle.first_columns(last).solve(others.map(column => -math.dot(column, rough)))
+  differences = combine(others, correction, rough)
+
+  // If the differences come from errors in the values, their squares add up to their products with
+  // those errors. So rows that differ by nothing can't make up for one that differs by a lot.
+  math.dot(differences, differences) <= rounding * math.sum_of(differences, each => each.abs())
 }

@@ -58,6 +58,24 @@ pub fn Triangle.first_dependent(self, tolerance: F64) -> Int? {
   none
 }
 
+// The length of the part of a column that those before it can't explain.
+pub fn Triangle.unexplained(self, column: Int) -> F64 { @rows[column][column] }
+
+// The coefficients, for a column and those before it, whose combination is that part of it.
+pub fn Triangle.unexplained_combination(self, column: Int) -> List<F64> {
+  var answer = axis(column + 1, column, 1.0)
+  for at, row in reverse @rows[..column] {
+    answer[at] = -math.dot(row[at + 1..column + 1], answer[at + 1..]) / row[at]
+  }
+
+  answer
+}
+
+// The triangle of just the first few columns.
+pub fn Triangle.first_columns(self, count: Size) -> Triangle {
+  Triangle { rows: @rows[..count].map(row => copy row[..count]) }
+}
+
 // Returns the b for which X'WX b is `target`.
 pub fn Triangle.solve(self, target: [F64]) -> List<F64> {
   var answer = @solve_transposed(target)
