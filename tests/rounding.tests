@@ -100,3 +100,26 @@ test "a short length is redundant beside starts and ends that span years, in man
 
   expect glm.fit(:poisson, predictors, starts.map(_ => 1.0)) fails :redundant_predictor("length")
 }
+
+fn pressures(origin: Int, fifth_after: Int) -> List<Predictor> {
+  [
+    decimals("before", origin, [1340, 1360, 1380, 1370, 1370, 1310], 100.0),
+    decimals("after", origin, [1370, 1370, 1410, 1410, fifth_after, 1340], 100.0),
+  ]
+}
+
+test "readings that a rise of 0.3 separates are refused, and ones that really overlap are fitted" {
+  (origin, answers) = (each(0, 100_000), floats([0, 0, 0, 1, 1, 0]))
+  expect glm.fit(:logistic, pressures(origin, 1400), answers) fails :separated_by_combination([
+    "before", "after",
+  ])
+  expect rounded([glm.fit(:logistic, pressures(origin, 1399), answers).deviance()]) == "4.1785"
+}
+
+test "counts that two temperatures separate are refused" {
+  before = Predictor { name: "before", values: [36.51, 36.52, 36.53, 36.51, 36.55] }
+  after = Predictor { name: "after", values: [36.54, 36.55, 36.56, 36.54, 36.56] }
+  expect glm.fit(:poisson, [before, after], [4, 4, 0, 2, 0]) fails :separated_by_combination([
+    "before", "after",
+  ])
+}
