@@ -5,7 +5,7 @@ import random
 
 import glm { Family, Separation }
 
-import ./samples { column, floats }
+import ./samples { Sample, column, floats, on_any_scales }
 
 // Small whole numbers, so that ties are common.
 data Grid {
@@ -123,6 +123,28 @@ test "a table's names are those that its cases need, whatever its sizes" (seed: 
       expect grid.fit() succeeds
     } else {
       expect grid.fit() fails Separation(cause) and causes.has(cause)
+    }
+  }
+}
+
+test "the names are those of the whole numbers, wherever the scales have their zeros" (seed: u32) {
+  var rng = random.new(seed)
+  (family, digits) = (each(Family.logistic, Family.poisson), each(4, 8, 11))
+  for _ in 0..3 {
+    var grid = random_grid(edit rng, family)
+    if family == :logistic { grid.make_table(edit rng, 1 + rng.below(3)) }
+    sample = Sample {
+      family,
+      predictors: on_any_scales(edit rng, grid.columns, digits),
+      outcomes: floats(grid.outcomes),
+      sizes: grid.sizes.map(sizes => floats(sizes)),
+    }
+
+    causes = grid.causes()
+    if causes.is_empty() {
+      expect sample.fit() succeeds
+    } else {
+      expect sample.fit() fails Separation(cause) and causes.has(cause)
     }
   }
 }

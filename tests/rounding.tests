@@ -5,12 +5,7 @@ import random
 
 import glm { Predictor }
 
-import ./samples { floats, rounded }
-
-// The nearest floats to `origin` plus these numbers, once they're divided by `per_unit`.
-fn decimals(name: Str, origin: Int, numbers: [Int], per_unit: F64) -> Predictor {
-  Predictor { name, values: numbers.map(number => F64(origin + number) / per_unit) }
-}
+import ./samples { decimals, floats, on_any_scales, rounded }
 
 test "a length is redundant beside its start and end, wherever the clock starts" {
   origin = each(0, 17_000_000_000)
@@ -51,15 +46,6 @@ fn related_columns(edit rng: random.Rng, gaps: [Int]) -> List<List<Int>> {
   }
 
   free + [last]
-}
-
-// Writes each column with up to `digits` digits, on a scale with its own zero and its own unit.
-// Thirds stand for values that were worked out, and not typed in.
-fn on_any_scales(edit rng: random.Rng, columns: [List<Int>], digits: Int) -> List<Predictor> {
-  List.filled_by(columns.size, at => {
-    origin = (rng.below(3) - 1) * rng.below((10).pow(digits))
-    decimals("x{at}", origin, columns[at], [1.0, 3.0, 10.0, 100.0, 1000.0][rng.below(5)])
-  })
 }
 
 test "on any scales, a predictor is redundant just when it is in whole numbers" (seed: u32) {
@@ -122,4 +108,55 @@ test "counts that two temperatures separate are refused" {
   expect glm.fit(:poisson, [before, after], [4, 4, 0, 2, 0]) fails :separated_by_combination([
     "before", "after",
   ])
+}
+
+test "on any scales, a combination with many ties is named, without one that plays no part" (
+  seed: u32,
+) {
+  var rng = random.new(seed)
+  (family, digits) = (each(glm.Family.logistic, glm.Family.poisson), each(4, 8, 12))
+
+  // Each of the first 12 points has both outcomes, so only the last row can gain.
+  gaps = List.filled(12 + rng.below(200), 0) + [-1]
+  columns = related_columns(edit rng, gaps) + [gaps.map(_ => rng.below(1000))]
+  twice = columns.map(numbers => numbers[..12] + numbers)
+  outcomes = List.filled(12, 1.0) + List.filled_by(gaps.size, row => {
+    if row < 12 or gaps[row] < 0 { 0.0 } else { F64(rng.below(2)) }
+  })
+
+  predictors = on_any_scales(edit rng, twice, digits)
+  expect glm.fit(family, predictors, outcomes) fails glm.Separation.separated_by_combination(names)
+    and names == predictors[..predictors.size - 1].map(each => each.name)
+}
+
+test "one separated row is found among thousands of ties, whose rounding adds up to more" {
+  var rng = random.new(each(1..=20))
+  starts = List.filled_by(5000, _ => rng.below(4))
+  ends = [starts[0] + 2] + starts[1..].map(start => start + 3)
+  answers = [0.0] + starts[1..].map(_ => if rng.chance(0.1) { 1.0 } else { 0.0 })
+  origin = 17_000_000_000_000 + rng.below(10)
+  predictors = [decimals("start", origin, starts, 10.0), decimals("end", origin, ends, 10.0)]
+  expect glm.fit(:logistic, predictors, answers) fails :separated_by_combination(["start", "end"])
+}
+
+test "a combination may overlap by 1 part in 10^15 of its values, and not by 1 in 10^13" {
+  (size, share) = (each(1e6, 1.7e9, -1e11), each(1e-15, 1e-13))
+  before = [0.0, 2.0, 1.0, 1.0, 1.0].map(value => size + value)
+  after = [0.0, 2.0, 1.0 - share * size.abs(), 2.0, 0.0].map(value => size + value)
+  predictors = [
+    Predictor { name: "before", values: before },
+    Predictor { name: "after", values: after },
+  ]
+  if share == 1e-15 {
+    expect glm.fit(:logistic, predictors, [0, 0, 1, 1, 0]) fails :separated_by_combination(_)
+  } else {
+    expect glm.fit(:logistic, predictors, [0, 0, 1, 1, 0]) succeeds
+  }
+}
+
+test "one predictor gets no allowance for rounding, even beside another" {
+  start = 1.7e9
+  x = Predictor { name: "x", values: [-2.0, -1.0, 3e-7, 0.0, 1.0, 2.0].map(each => start + each) }
+  predictors = each<List<Predictor>>([x], [x, decimals("z", 0, [1, 4, 2, 2, 5, 0], 1.0)])
+  expect glm.fit(:logistic, predictors, floats([0, 0, 0, 1, 1, 1])) succeeds
 }

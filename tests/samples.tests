@@ -1,5 +1,7 @@
 // Data that the tests share. reference.py works out the values that they expect of it.
 
+import random
+
 import glm { Family, Interval, Model, Predictor }
 
 pub data Sample {
@@ -26,6 +28,20 @@ pub fn Sample.uneven(self) -> Sample {
 pub fn floats(values: [Int]) -> List<F64> { values.map(value => F64(value)) }
 
 pub fn column(name: Str, values: [Int]) -> Predictor { Predictor { name, values: floats(values) } }
+
+// The nearest floats to `origin` plus these numbers, once they're divided by `per_unit`.
+pub fn decimals(name: Str, origin: Int, numbers: [Int], per_unit: F64) -> Predictor {
+  Predictor { name, values: numbers.map(number => F64(origin + number) / per_unit) }
+}
+
+// Writes each column with up to `digits` digits, on a scale with its own zero and its own unit.
+// Thirds stand for values that were worked out, and not typed in.
+pub fn on_any_scales(edit rng: random.Rng, columns: [List<Int>], digits: Int) -> List<Predictor> {
+  List.filled_by(columns.size, at => {
+    origin = (rng.below(3) - 1) * rng.below((10).pow(digits))
+    decimals("x{at}", origin, columns[at], [1.0, 3.0, 10.0, 100.0, 1000.0][rng.below(5)])
+  })
+}
 
 // Each value, repeated as many times as its count says.
 pub fn runs(counts: [(Size, F64)]) -> List<F64> {
