@@ -10,5 +10,11 @@ test "a direction is accepted if it overlaps by under 1 part in 10^10, and some 
 test "balancing gives an ordinary value a size of 1, and shrinks an outlier's row to match" {
   sign = each(1.0, -1.0)
   columns: List<Column> = [[1.0, 1.0, 1.0, 1.0], [0.0, 0.25, -0.25, sign * 256.0]]
-  expect balanced(columns) == [[1.0, 1.0, 1.0, 1.0 / 1024.0], [0.0, 1.0, -1.0, sign]]
+  rows = balanced(columns, roundings: [0.0, 1e-9], pulls: [1.0, -1.0, 1.0, -1.0])
+  expect rows.columns == [[1.0, 1.0, 1.0, 1.0 / 1024.0], [0.0, 1.0, -1.0, sign]]
+  expect rows.roundings == [0.0, 4e-9]
+}
+
+test "values that are only rounding away from the center don't make the others outliers" {
+  expect typical_size([0.0, 1e-16, -1e-16, 1e-16, 0.25], rounding: 5e-16) == 0.25
 }
