@@ -1,8 +1,10 @@
 // Which models get the goodness-of-fit test.
 
-import glm
+import random
 
-import ./samples { floats, rounded, runs }
+import glm { Family, Predictor }
+
+import ./samples { draw_count, draw_yeses, floats, rounded, runs }
 
 test "there's no test where rows expect too few events" {
   counts = runs([(368, 0.0), (368, 1.0), (184, 2.0), (61, 3.0), (15, 4.0), (4, 5.0)])
@@ -17,4 +19,47 @@ test "the limit is twice the square root of the degrees of freedom" {
   expect glm.fit(:poisson, [], floats([0, 1, 1, 2, 2])).test_goodness_of_fit() is none
   expect glm.fit(:poisson, [], floats([0, 1, 1, 2, 3])).test_goodness_of_fit() is some(found)
     and rounded([found.p_value]) == "0.3247"
+}
+
+// Of 200 samples from a true model, how many get the test, and how many of those are called a poor
+// fit. An ordinary row expects `events`, or that many of its rarer answer.
+fn verdicts(family: Family, row_count: Size, events: F64, log_odds: F64) -> (Int, Int) {
+  var rng = random.new(1), tested = 0, rejected = 0
+  size = if family == :poisson { 2.0 } else { (events * (1.0 + log_odds.abs().exp())).ceil() }
+  for _ in 0..200 {
+    xs = List.filled_by(row_count, _ => rng.normal())
+    totals = xs.map(x => if family == :poisson {
+      draw_count(edit rng, events * (0.3 * x).exp())
+    } else {
+      draw_yeses(edit rng, size, log_odds + 0.3 * x)
+    })
+
+    predictors = [Predictor { name: "x", values: xs }]
+    model = glm.fit(family, predictors, totals, sizes: xs.map(_ => size)) catch glm.Separation(_) {
+      continue
+    }
+
+    found = model.test_goodness_of_fit() else continue
+    tested += 1
+    if found.p_value < 0.05 { rejected += 1 }
+  }
+
+  (tested, rejected)
+}
+
+test "a true model is seldom called a poor fit, and is tested if its rows expect plenty" {
+  (family, log_odds) =
+    each((Family.poisson, 0.0), (:logistic, 0.0), (:logistic, -3.0), (:logistic, 3.0))
+  (row_count, events) = (each(8, 50, 300), each(1.0, 2.5, 5.5, 12.0, 30.0))
+  (tested, rejected) = verdicts(family, row_count, events, log_odds)
+
+  // Near the limit about 8% are, and this is three standard deviations more.
+  expect rejected <= 27
+  if events == 30.0 { expect tested == 200 }
+}
+
+test "a sum that's exactly at the limit gets the test, whatever the unit of exposure" {
+  hours = [each(1.0, 0.1, 7.0, 60.0, 1e-200, 1e200); 2]
+  expect glm.fit(:poisson, [], [0, 2], hours).test_goodness_of_fit() is not none
+  expect glm.fit(:logistic, [], [1, 3], hours, sizes: [4, 4]).test_goodness_of_fit() is not none
 }

@@ -2,7 +2,7 @@ import random
 
 import glm { Family, Model, Predictor }
 
-import ./samples { agree, clotting, column, doctors, exams, faults, floats }
+import ./samples { agree, clotting, column, doctors, draw_count, exams, faults, floats }
 
 test "counts that vary too much get a warning that says by how much" {
   warning = doctors().fit().overdispersion() else panic("expected a warning")
@@ -62,16 +62,6 @@ test "steady counts, single answers, amounts and models with no degrees left get
   expect glm.fit(:poisson, [], floats([50, 50, 51, 49])).overdispersion() is none
   expect each(exams(), clotting()).fit().overdispersion() is none
   expect glm.fit(:poisson, [], [7.0]).overdispersion() is none
-}
-
-// Counts the arrivals of a Poisson process up to the time `mean`.
-fn draw_count(edit rng: random.Rng, mean: F64) -> F64 {
-  var count = 0.0, time = 0.0
-  loop {
-    time -= (1.0 - rng.float()).ln()
-    if time > mean { return count }
-    count += 1.0
-  }
 }
 
 // Fits counts whose true rate ratio is e. `noise` is the spread of a cause that the model can't

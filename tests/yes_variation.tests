@@ -4,7 +4,7 @@ import random
 
 import glm { Predictor }
 
-import ./samples { Sample, agree, floats, rounded, runs, table_of }
+import ./samples { Sample, agree, draw_yeses, floats, rounded, runs, table_of }
 
 // Three litters of 50 at each of two doses.
 fn litters(yeses: [Int]) -> Sample { table_of(:logistic, [0, 0, 0, 1, 1, 1], yeses, [50; 6]) }
@@ -104,17 +104,6 @@ test "a flood of yeses where almost none are expected only warns by dragging the
   large = table_of(:logistic, [0, 0, 1, 1], [1990, 2010, 2990, 3010], [5000; 4])
   expect quoted(with_rows(large, 1, 0.0, 20.0, 50.0, 1e-4)) == []
   expect quoted(with_rows(steady(), 1, 0.0, 20.0, 50.0, 1e-4)) != []
-}
-
-// Counts the yeses by skipping the runs of noes between them.
-fn draw_yeses(edit rng: random.Rng, size: F64, log_odds: F64) -> F64 {
-  if log_odds > 0.0 { return size - draw_yeses(edit rng, size, -log_odds) }
-  var yeses = 0.0, at = 0.0
-  loop {
-    at += (-(1.0 - rng.float()).ln() / log_odds.exp().log1p()).floor() + 1.0
-    if at > size { return yeses }
-    yeses += 1.0
-  }
 }
 
 // How many of some random tables get the warning. `shape` has numbers of rows, each with their
