@@ -37,9 +37,8 @@ pub fn Model.test_without(self, names: [Str], max_steps: Size = default_max_step
 }
 
 // Tests the model against one that fits every row exactly, so a small p-value means a poor fit.
-// It's only reliable if most rows expect 5 or more events, or 5 or more of both yeses and noes.
-// It's none if no degrees are left, for a gamma model, and for a logistic one that has a row of
-// size 1, since their deviance doesn't follow chi-square.
+// It's none if no degrees are left, for a gamma model, for a logistic one that has a row of size 1,
+// and if the rows expect too few events, since their deviance doesn't follow chi-square.
 pub fn Model.test_goodness_of_fit(self) -> DevianceTest? {
   follows_chi_square = match @family() {
     :logistic => @problem.sizes.all(size => size >= 2.0)
@@ -47,8 +46,23 @@ pub fn Model.test_goodness_of_fit(self) -> DevianceTest? {
     :gamma => false
   }
 
-  if not follows_chi_square or @residual_degrees() == 0 { return none }
+  if not follows_chi_square or @residual_degrees() == 0 or @expects_too_few() { return none }
   @test_drop(@deviance(), @residual_degrees())
+}
+
+// A sum that's exactly at its limit can come out this share above it.
+const sum_rounding = 1e-9
+
+// A row that expects m events adds about 1 + 1 / 6m to the deviance, where chi-square assumes 1.
+// The limit keeps the total of those extras to about a quarter of chi-square's standard deviation.
+fn Model.expects_too_few(self) -> Bool {
+  // For a logistic row, 1 over its information is 1 / expected yeses + 1 / expected noes.
+  linears = @problem.linear_predictors(@descent.coefficients)
+  sum = math.sum_of_pairs(@problem.sizes, linears, (size, linear) => {
+    1.0 / likelihood.information(@family(), size, linear)
+  })
+
+  sum > 2.0 * F64(@residual_degrees()).sqrt() * (1.0 + sum_rounding)
 }
 
 fn Model.test_drop(self, drop: F64, degrees: Int) -> DevianceTest {

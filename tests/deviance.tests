@@ -52,7 +52,9 @@ test "goodness of fit is tested for yeses if every size is 2 or more" {
     and found.degrees == 2
     and rounded([found.drop, found.p_value]) == "1.3552 0.5078"
 
+  // There are enough large rows to make up for the few events that the first one expects.
   (family, size) = (each(glm.Family.all), each(1, 2))
-  tested = table_of(family, [1, 2, 3], [1, 9, 13], [size, 20, 20]).fit().test_goodness_of_fit()
+  (xs, totals) = (List.filled_by(13, row => row), [1] + List.filled_by(12, row => 45 + row))
+  tested = table_of(family, xs, totals, [size] + List.filled(12, 100)).fit().test_goodness_of_fit()
   expect (tested is not none) == (family == :poisson or (family == :logistic and size == 2))
 }
