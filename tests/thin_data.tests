@@ -1,0 +1,78 @@
+// The warning, where rows are small and predictors are many.
+
+import random
+
+import glm { Family, Predictor }
+
+import ./samples { Sample, column, draw_count, draw_yeses }
+
+// Rows of predictors that are 1 with this chance, and otherwise 0.
+fn coins(edit rng: random.Rng, row_count: Size, count: Size, chance: F64) -> List<List<Int>> {
+  List.filled_by(row_count, _ => List.filled_by(count, _ => if rng.chance(chance) { 1 } else { 0 }))
+}
+
+fn as_predictors(rows: [List<Int>]) -> List<Predictor> {
+  List.filled_by(rows[0].size, at => column("x{at}", rows.map(row => row[at])))
+}
+
+// Counts whose mean is one of `means`, by a cause that no predictor shows.
+fn counts(edit rng: random.Rng, row_count: Size, count: Size, means: [F64]) -> Sample {
+  Sample {
+    family: :poisson,
+    predictors: as_predictors(coins(edit rng, row_count, count, 0.5)),
+    outcomes: List.filled_by(row_count, _ => {
+      mean = means[rng.below(means.size)]
+      draw_count(edit rng, mean)
+    }),
+  }
+}
+
+// Yeses whose odds are the same in every row.
+fn answers(edit rng: random.Rng, rows: [List<Int>], sizes: [F64], log_odds: F64) -> Sample {
+  outcomes = sizes.map(size => draw_yeses(edit rng, size, log_odds))
+  Sample { family: :logistic, predictors: as_predictors(rows), outcomes, sizes: copy sizes }
+}
+
+// People at even odds, with those who are alike gathered into one row.
+fn people(edit rng: random.Rng, people_count: Size, count: Size, chance: F64) -> Sample {
+  var alike = Map<List<Int>, Int>()
+  for row in coins(edit rng, people_count, count, chance) { alike.increment(row) }
+  answers(edit rng, alike.keys(), alike.values().map(size => F64(size)), 0.0)
+}
+
+// The share of this many fits that get the warning. Samples that get no model don't count.
+fn share_warned(fits: Size, draw: fn(edit random.Rng) -> Sample) -> F64 {
+  var rng = random.new(1), fitted = 0, warned = 0
+  while fitted < fits {
+    model = draw(edit rng).fit() catch _ { continue }
+    fitted += 1
+    if model.overdispersion() is not none { warned += 1 }
+  }
+
+  F64(warned) / F64(fits)
+}
+
+const acceptable = 1.0 / 9.0
+
+test "people who are gathered by many predictors are seldom warned about" {
+  (people_count, count, chance) = each((1000, 20, 0.25), (400, 12, 0.5))
+  expect share_warned(200, (edit rng) => people(edit rng, people_count, count, chance))
+    <= acceptable
+}
+
+test "60 pairs with 40 predictors are seldom warned about" {
+  pairs = List.filled(60, 2.0)
+  share =
+    share_warned(100, (edit rng) => { answers(edit rng, coins(edit rng, 60, 40, 0.5), pairs, 0.0) })
+
+  expect share <= acceptable
+}
+
+test "sparse counts with many predictors are seldom warned about" {
+  (mean, count) = each((0.25, 50), (0.5, 100))
+  expect share_warned(50, (edit rng) => counts(edit rng, 200, count, [mean])) <= acceptable
+}
+
+test "counts with 20 predictors and a hidden cause are warned about" {
+  expect share_warned(100, (edit rng) => counts(edit rng, 200, 20, [0.2, 3.0])) >= 0.9
+}
