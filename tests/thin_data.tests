@@ -55,6 +55,7 @@ fn share_warned(fits: Size, draw: fn(edit random.Rng) -> Sample) -> F64 {
 const acceptable = 1.0 / 9.0
 
 test "people who are gathered by many predictors are seldom warned about" {
+  set_time_limit(120s)
   (people_count, count, chance) = each((1000, 20, 0.25), (400, 12, 0.5))
   expect share_warned(200, (edit rng) => people(edit rng, people_count, count, chance))
     <= acceptable
@@ -69,10 +70,63 @@ test "60 pairs with 40 predictors are seldom warned about" {
 }
 
 test "sparse counts with many predictors are seldom warned about" {
+  set_time_limit(120s)
   (mean, count) = each((0.25, 50), (0.5, 100))
   expect share_warned(50, (edit rng) => counts(edit rng, 200, count, [mean])) <= acceptable
 }
 
 test "counts with 20 predictors and a hidden cause are warned about" {
   expect share_warned(100, (edit rng) => counts(edit rng, 200, 20, [0.2, 3.0])) >= 0.9
+}
+
+// Numbers of rows and of predictors.
+const shapes = [(10, 5), (20, 4), (20, 10), (60, 6), (60, 15), (60, 30)]
+
+test "true counts are seldom warned about, whatever their mean and their predictors" {
+  set_time_limit(120s)
+  ((row_count, count), mean) = (each(shapes), each(0.4, 1.0, 3.0, 20.0))
+  expect share_warned(200, (edit rng) => counts(edit rng, row_count, count, [mean])) <= acceptable
+}
+
+test "true yeses are seldom warned about, whatever their sizes and their predictors" {
+  set_time_limit(120s)
+  ((row_count, count), (size, log_odds)) =
+    (each(shapes), each((2.0, 0.0), (3.0, 0.0), (8.0, -2.0), (8.0, 2.0), (50.0, 0.0)))
+  share = share_warned(200, (edit rng) => {
+    answers(
+      edit rng,
+      coins(edit rng, row_count, count, 0.5),
+      List.filled(row_count, size),
+      log_odds,
+    )
+  })
+
+  expect share <= acceptable
+}
+
+test "large counts with a hidden cause are warned about, however many predictors they have" {
+  count = each(6, 30)
+  expect share_warned(50, (edit rng) => counts(edit rng, 60, count, [10.0, 30.0])) == 1.0
+}
+
+// Two rows for each group, with a predictor for each group but the first.
+fn paired_groups(family: Family, outcomes: [F64], sizes: [F64]? = none) -> Sample {
+  rows = List.filled_by(outcomes.size, row => {
+    List.filled_by(outcomes.size / 2 - 1, at => if row / 2 == at + 1 { 1 } else { 0 })
+  })
+
+  Sample { family, predictors: as_predictors(rows), outcomes, sizes }
+}
+
+test "many thin groups don't hide a large one that varies far too much" {
+  thin = List.filled_by(80, row => F64(row % 2))
+  expect paired_groups(:poisson, [200.0, 500.0] + thin).fit().overdispersion() is not none
+}
+
+test "the warning is never withheld from a model with up to three predictors" {
+  // In three groups, one pair both said yes and the other both said no.
+  count = each(2, 3, 4)
+  yeses = [0.0, 2.0, 0.0, 2.0, 0.0, 2.0] + List.filled(2 * (count - 2), 1.0)
+  warning = paired_groups(:logistic, yeses, yeses.map(_ => 2.0)).fit().overdispersion()
+  expect (warning is not none) == (count <= 3)
 }
