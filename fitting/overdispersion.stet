@@ -25,6 +25,7 @@ const warning_level = 0.05
 
 // Returns a warning if counts, or the yeses in a table's rows, vary more than chance explains. A
 // single yes or no has no room to vary more, and a gamma model estimates its own dispersion.
+// There's none either if the rows are too small, for so many predictors, to tell.
 pub fn Model.overdispersion(self) -> Overdispersion? {
   // Nobody is told that outcomes vary too much when they vary less than the model allows.
   claim if result is some(warning) {
@@ -42,7 +43,7 @@ pub fn Model.overdispersion(self) -> Overdispersion? {
 
   if @residual_degrees() <= 0 { return none }
   found = match @family() {
-    :poisson => @count_variation()
+    :poisson => try @count_variation()
     :logistic if @has_groups() => try (@refit_on_groups() else self).yes_variation()
     :logistic | :gamma => return none
   }
@@ -72,26 +73,49 @@ fn Model.has_groups(self) -> Bool { @problem.sizes.any(size => size >= 2.0) }
 // A row that expects almost no events can hardly show how outcomes vary, and many such rows would
 // drown the others. So each row's term is weighted, to give it only its share of a row's variance.
 // If every share is 1, `degrees` is the residual degrees and `scale` is 1, as in the plain test.
+//
+// The test allows for each row's leverage as if the model were linear. `overfit` is roughly what
+// that leaves in `excess`, where a row is so small that its fitted logarithm is uncertain.
 data Tally {
   whole_rows: Int = 0,
   pearson: F64 = 0.0,
   excess: F64 = 0.0,
   degrees: F64 = 0.0,
   skew: F64 = 0.0,
+  overfit: F64 = 0.0,
 }
 
+// A row's fitted logarithm counts as having at most this variance, so that a few rows which expect
+// next to nothing can't make the data look thin.
+const most_uncertainty = 2.0
+
 // `pearson` has been weighted by the share, and `excess` by its square root.
-fn Tally.add(edit self, share: F64, leverage: F64, pearson: F64, excess: F64) {
+fn Tally.add(edit self, share: F64, leverage: F64, variance: F64, pearson: F64, excess: F64) {
   if share == 1.0 { @whole_rows += 1 }
   @pearson += pearson
   @excess += excess
   @degrees += share * (1.0 - leverage)
   @skew += share * share.sqrt() * (1.0 - leverage)
+  @overfit += share.sqrt() * leverage * (1.0 - leverage)
+    * min(leverage / variance, most_uncertainty)
+}
+
+// A model with up to this many predictors is never too thin for the warning.
+const few_predictors = 3
+
+// Whether overfitting is large beside chance, and could also account for the excess. The two
+// factors are from simulations, and keep true models to about 1 warning in 9 at worst.
+fn Model.is_too_thin(self, tally: Tally) -> Bool {
+  @scalings.size > few_predictors
+    and tally.overfit > 0.5 * tally.degrees.sqrt()
+    and tally.overfit > 0.2 * tally.excess
 }
 
 // If the model is true, `excess` averages 0. It's compared with the chi-square that has the same
-// variance and skew, once that's scaled and moved.
-fn Model.variation(self, tally: Tally, least_degrees: F64 = 0.0) -> Overdispersion {
+// variance and skew, once that's scaled and moved. Returns none if the data is too thin to tell.
+fn Model.variation(self, tally: Tally, least_degrees: F64 = 0.0) -> Overdispersion? {
+  if @is_too_thin(tally) { return none }
+
   scale = tally.skew / tally.degrees
   matched = max(tally.degrees / (scale * scale), least_degrees)
   p_value = distributions.chi_square_tail(matched + tally.excess / scale, matched)
@@ -106,10 +130,12 @@ fn Model.variation(self, tally: Tally, least_degrees: F64 = 0.0) -> Overdispersi
 }
 
 // A row that expects less than one event counts as that much of a row.
-fn Model.count_variation(self) -> Overdispersion {
+fn Model.count_variation(self) -> Overdispersion? {
   spec is_plain = @family() == :poisson and @expects_five_in_each_row()
-  claim result.family == @family()
-  claim if is_plain and @dispersion() is some(own) { identical(result.dispersion, own) }
+  claim if result is some(found) {
+    found.family == @family()
+      and if is_plain and @dispersion() is some(own) { identical(found.dispersion, own) }
+  }
 
   var tally = Tally {}
   for row, linear in @problem.linear_predictors(@descent.coefficients) {
@@ -123,7 +149,7 @@ fn Model.count_variation(self) -> Overdispersion {
     prove if is_plain { expects_five(:poisson, @problem.sizes[row], linear) }
     weight = share.sqrt()
     excess = (square - count) * (weight / mean) + weight * leverage
-    tally.add(share, leverage, square * (share / mean), excess)
+    tally.add(share, leverage, mean, square * (share / mean), excess)
   }
 
   @variation(tally)
@@ -159,7 +185,7 @@ const almost_none = 0.01
 
 // Rows of size 1, and rows that expect almost no yeses or noes, are left out. Any other that
 // expects less than one counts as the square of that, so that a chance pair of yeses brings no
-// warning. Returns none if no row is left.
+// warning. Returns none if no row is left, or the data is too thin.
 fn Model.yes_variation(self) -> Overdispersion? {
   spec is_plain = @family() == :logistic and @expects_five_in_each_row()
   claim if result is some(found) {
@@ -184,7 +210,7 @@ fn Model.yes_variation(self) -> Overdispersion? {
     // A small row has less room to vary than a count, so its term is stretched to match one.
     expected = 1.0 - leverage * ((size - 1.0) / (size - leverage))
     excess = (pearson - tilt - expected) * (size / (size - 1.0)).sqrt()
-    tally.add(weight * weight, leverage, weight * weight * pearson, weight * excess)
+    tally.add(weight * weight, leverage, variance, weight * weight * pearson, weight * excess)
   }
 
   // The rows that were left out may hold nearly all the degrees of freedom, and a chi-square with a
