@@ -1,7 +1,7 @@
 # Notes
 
 ## Open questions
-- **Should an impossible outcome be refused even in a row that would be skipped?** Take a count of -1 in a row with no age. Skipping is to go "as if I had deleted" that row, but rule 1 says that I'm told of every impossible outcome. Rule 1 is kept, so the fit is refused and names the row. To have it skipped, make its outcome missing too.
+None.
 
 ## Rules that always hold
 1. An outcome or a total that's impossible for the family is never fitted. I'm told the number of every such row, and of no other.
@@ -28,7 +28,7 @@
 - A predictor is redundant if it's within 1 part in 10^8 of a combination of the intercept and those before it, as a share of its spread about its median. It's refused, and never dropped silently.
 - A code for "unknown", such as 999999999, is just a number.
 - A row with an exposure of 0 is refused, even if its count is 0.
-- With skipping, a missing outcome isn't an impossible one. Any other fault in a skipped row's predictors, exposure or size, such as an infinity or a 0, goes with the row and isn't reported.
+- With skipping, a missing outcome isn't an impossible one, and an impossible one is refused even in an incomplete row. Any other fault in a skipped row's predictors, exposure or size, such as an infinity or a 0, goes with the row and isn't reported.
 - A failure numbers rows as I gave them, counting the skipped ones too. It doesn't list the skipped rows.
 - With skipping, a list of the wrong length is reported right after impossible outcomes, since no row can be skipped until the lists line up.
 - A fit needs a row for each coefficient, and a gamma fit one more, whatever the rows' sizes. Skipped rows don't count.

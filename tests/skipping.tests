@@ -124,6 +124,21 @@ test "an impossible outcome is reported even in an incomplete row" {
   expect yeses.fit_skipping() fails :impossible_outcomes(:logistic, [2, 3])
 }
 
+test "a fit that skips rows still refuses a count of -1, and still runs out of steps" {
+  x = Predictor { name: "x", values: [hole, 1, 2, 3] }
+  expect glm.fit(:poisson, [x], [-1, 5, 4, 8], skip_incomplete: true) fails :impossible_outcomes(
+    :poisson,
+    [1],
+  )
+  expect glm.fit(
+    :poisson,
+    [x],
+    [3, 5, 40, 800],
+    max_steps: 1,
+    skip_incomplete: true,
+  ) fails glm.NotConverged { reason: :step_limit, .. }
+}
+
 test "the summary counts the skipped rows, after the deviance" {
   expect shifts().fit_skipping().summary().lines() == [
     "       rate ratio  95% low  95% high  p-value",
