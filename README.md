@@ -45,6 +45,8 @@ You only get a `Model` if the fit converged. Otherwise the call fails with one o
 | `Separation` | No finite coefficients fit best. `:separated_by(names)` lists each predictor that separates the outcomes by itself, `:separated_by_combination(names)` lists some that do so together, and `:same_outcomes` means that all are yes, no or 0. |
 | `NotConverged` | The steps ran out, or floats ran out of precision. It holds the deviances so far. |
 
+**Rounding counts as no difference.** In judging whether a predictor is redundant, or whether a combination separates the outcomes, each value may be off by 1 part in 10^15 of its size. So a length is redundant beside its start and end, even as Unix times, and readings near 1013 are separated if they would be near 13. If your values differ only in their 14th digit or later, a real difference may be taken for rounding, so measure them from a nearer zero. One predictor's separation is judged exactly, and is reported before redundancy.
+
 ## Missing values
 
 A value is missing if it's NaN. A fit refuses it, unless you pass `skip_incomplete: true`. Then it skips each row whose outcome, exposure, size or any predictor is missing, and fits the rest.
@@ -111,13 +113,24 @@ Deviance 1.36 on 2 degrees of freedom, down from 36.09 (p-value <0.0001)
 | `predict(predictors, exposures, level)` | The probability, expected count or mean for one case in each new row, with an interval for that average. Without exposures, each row's is 1 |
 | `overdispersion()` | A warning if counts, or the yeses in a table's rows, vary too much, or none. **Look at it before you trust an interval** |
 | `test_against_null()`, `test_without(names)` | A deviance test of all the predictors, or of some |
-| `test_goodness_of_fit()` | A deviance test of the fit of a Poisson model, or of a logistic one whose sizes are all 2 or more. It's for rows that expect about 5 or more events, or 5 each of yeses and noes |
+| `test_goodness_of_fit()` | A deviance test of the fit of a Poisson model, or of a logistic one whose sizes are all 2 or more. It's none if the rows expect too few events, as below |
 | `deviance()`, `null_deviance()`, `deviances()` | The misfit at the end, with no predictors, and from there after each accepted step |
 | `dispersion()`, `residual_degrees()` | Pearson's estimate of the dispersion, and its degrees of freedom |
 | `skipped_rows()` | The numbers of the rows that were skipped, in order, counting from 1 |
 | `summary(level)` | A table to print, with a count of any skipped rows, and the warning if there is one |
 
 Intervals are Wald intervals. A gamma model estimates its dispersion, and so uses t and F where the others use the normal and chi-square. A level has to be between 0 and 1, and any other is a panic.
+
+**There's no goodness-of-fit test if the rows expect too few events.** Add up 1 divided by each row's expected events, or for a logistic model, that for its expected yeses and for its expected noes. If the sum is more than twice the square root of `residual_degrees()`, there's no test. So 10 rows need about 2 events each, and 1,000 rows about 16.
+
+**There's no warning if the data is too thin to tell,** so its absence says little when rows are small and predictors are many. A fit then bends toward each row's own outcome, which the warning's test takes for variation. To measure that, each row adds h × (1 − h) × the variance of its fitted log odds or log mean, where h is its leverage and the variance counts as 2 at most. A row that expects under one event counts for less, as it does in the test. The warning is withheld if the sum is more than both half the square root of the test's degrees of freedom, and a fifth of the excess variation that the test found. It's never withheld from a model with up to three predictors. The first of those limits is reached at about these numbers of predictors, and beyond them only strong variation gets a warning.
+
+| Rows | Predictors |
+|-|-|
+| 200 counts with a mean of 0.25 | 18 |
+| 200 counts with a mean of 1 | 40 |
+| 200 counts with a mean of 5 | 100 |
+| 60 rows of size 2, at even odds | 10 |
 
 **Yeses in a row that expects almost none bring no warning, however many there are.** A row that expects under 0.01 yeses is left out of the warning's test, even if it has 20, and the same goes for noes. It's still fitted, so it can pull the fit far enough from the other rows that they bring one.
 
@@ -137,7 +150,7 @@ Each of these holds for every call that doesn't panic. If you skip rows, the fir
 - **A warning** only comes from a Poisson model, or a logistic one with a size of 2 or more, that has degrees of freedom left. It quotes a dispersion above 1 and a p-value below 0.05. Where every row expects at least five events, or five yeses and five noes out of ten or more, that dispersion is exactly `dispersion()`. Working out the expectations and those two numbers, and that a warning comes when it should, are only tested.
 - **No prediction from bad rows.** `predict` only answers if it has finite values for each of the model's predictors, and any exposures are valid. It then gives one prediction for each row. Their values, and that good rows are never refused, are only tested.
 
-Three things that you might expect aren't proved: that good data gets a model, that a converged fit is the best, and that data which several predictors separate together is refused. So `NotConverged` doesn't show that your data is at fault, and getting a model doesn't rule out a separating combination. REVIEWS.md shows both happening.
+Three things that you might expect aren't proved: that good data gets a model, that a converged fit is the best, and that data which several predictors separate together is refused. So `NotConverged` doesn't show that your data is at fault, and getting a model doesn't rule out a separating combination. NOTES.md says what data can fail to converge.
 
 ## What's only tested
 
@@ -146,11 +159,13 @@ Three things that you might expect aren't proved: that good data gets a model, t
 - That the unit of exposure changes only the baseline.
 - That a table gets the same answers and the same separation as its cases do in separate rows, on random data, and that sizes of 1 are the same as none.
 - That a fit which skips rows has exactly the ratios, intervals, tests, warning and predictions of its complete rows alone, or the same failure with the rows numbered as you gave them, on random data. The summary's line about skipping is tested by examples, and test/many_holes.stet tries a million rows.
-- That groups with up to 10^12 cases fit beside groups of a few.
+- That groups with up to 10^12 cases fit beside groups of a few, and that groups with both yeses and noes get their best fit, as a table or as single rows, on random data. test/rare_yeses.stet times a million such rows.
 - Separation by two or three predictors together, and the names that are given, against an exact search on small grids, with and without sizes. Beside a far outlier the cause is sometimes missed (NOTES.md), but in tests such data has never got a model.
+- That data in decimals of up to 12 digits is redundant or separated just when it is in whole numbers, wherever its scales have their zeros, on random data.
 - That about 5% of true Poisson samples get the warning and about 95% of their intervals hold the truth, by simulation, and that counts with a hidden cause get the warning, even among many rows that expect almost no events. With very rare events, about 11% of true samples get it (NOTES.md).
-- That about 5% of true tables of yeses get the warning, by simulation, and that those with a hidden cause get it. Rows of size 1, and rows that expect almost no yeses or noes, neither hide it nor bring it.
-- Which models get the goodness-of-fit test.
+- That about 5% of true tables of yeses get the warning, by simulation, and that those with a hidden cause get it. Rows of size 1, and rows that expect almost no yeses or noes, neither hide it nor bring it, unless a predictor is far out in one of them (NOTES.md).
+- That at most 1 true sample in 9 gets the warning where rows are small and predictors are many, by simulation, and that strong variation still gets it.
+- Which models get the goodness-of-fit test, and by simulation, that a true model is seldom called a poor fit.
 - That a gamma model which fits exactly shows no effect that's only rounding error.
 - That the largest and smallest floats cause no panic and no NaN.
 - That a million rows of each family converge on the truth (test/million_rows.stet), even with up to a billion cases in each (test/large_table.stet), and that a combination of 199 predictors is named without a long wait (test/many_groups.stet).
