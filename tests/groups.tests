@@ -50,7 +50,11 @@ fn is_best(model: glm.Model, groups: Sample) -> Bool {
   chances = model.predict(groups.predictors, groups.exposures).map(each => each.value)
   sizes = groups.sizes else panic("the groups are a table")
   List.filled_by(sizes.size / 2, group => 2 * group).all(row => {
-    agree([sizes[row] * (1.0 - chances[row])], [sizes[row + 1] * chances[row + 1]], 1e-5)
+    (noes, yeses) = (sizes[row] * (1.0 - chances[row]), sizes[row + 1] * chances[row + 1])
+
+    // Beside a large deviance, a fit stops once the gain that's left is lost in its rounding.
+    gain = (noes - yeses).powi(2) / (noes * chances[row] + yeses * (1.0 - chances[row + 1]))
+    agree([noes], [yeses], 1e-5) or gain <= 1e-14 * model.deviance()
   })
 }
 
