@@ -1,8 +1,5 @@
 # Notes
 
-## Open questions
-- **Should the warning be withheld from tiny tables with few predictors too?** Four to six rows of size 2, with one to three predictors, get it in up to 1 true fit in 5, which is more than the 1 in 9 that's acceptable. But a hidden cause gives the very same tables, and with few predictors those must be warned about as before. So the warning is kept for up to three predictors.
-
 ## Rules that always hold
 1. An outcome or a total that's impossible for the family is never fitted. I'm told the number of every such row, and of no other.
 2. If one predictor perfectly separates yes from no, I'm told its name, and the fit is never called converged.
@@ -42,6 +39,7 @@
 - That test goes by a second fit, in which the rows of size 1 weigh a thousandth of a case in all, or by the model's own if the second doesn't converge. So there's no warning unless the larger rows have degrees of freedom to spare among themselves. Rows that expect almost none keep their weight in that fit. A row of size 1 whose predictor is far from the others can still bring the warning or hide it.
 - Where every row expects at least five events, or five yeses and five noes, the warning quotes `dispersion()`.
 - About 1 true sample in 20 gets the warning, and up to 1 in 9 is acceptable. Where the data is too thin to tell, far fewer do.
+- Tiny tables with up to three predictors keep the warning. It's a known limit that up to 1 true fit in 5 then gets it, with four to six rows of size 2.
 - A lone event in a row that expects almost none brings no warning about counts.
 - A sum that's exactly at the goodness-of-fit test's limit, to 1 part in 10^9, gets the test.
 - A gamma model that fits exactly still has intervals about 1 part in 10^12 wide, so that rounding error never counts as an effect.
