@@ -76,6 +76,24 @@ test "bad data is refused, and impossible outcomes come first" {
   expect glm.fit(:gamma, [column("x", [1, 2])], [1.0, 2.0]) fails :too_few_rows(3)
 }
 
+test "a bad predictor is reported first, then a bad exposure, a bad size and separation" {
+  var sample = Sample {
+    family: :logistic,
+    predictors: [Predictor { name: "x", values: [1, F64.infinity(), 3, 4] }],
+    outcomes: [0, 0, 1, 1],
+    exposures: [1, 1, 0, 1],
+    sizes: [1, 1, 1, 0],
+  }
+
+  expect sample.fit() fails :predictor_not_finite("x", [2])
+  sample.predictors[0].values[1] = 2.0
+  expect sample.fit() fails :impossible_exposures([3])
+  sample.exposures = none
+  expect sample.fit() fails :impossible_sizes([4])
+  sample.sizes = floats([1, 1, 1, 1])
+  expect sample.fit() fails :separated_by(["x"])
+}
+
 test "a predictor that adds nothing is named" {
   day = column("day", [1, 1, 0, 0])
   extra = column("extra", each([7, 7, 7, 7], [0, 0, 0, 0], [0, 0, 1, 1], [5, 5, 2, 2]))

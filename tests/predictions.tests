@@ -1,6 +1,6 @@
 import glm { Interval, Predictor }
 
-import ./samples { Sample, agree, clotting, column, doctors, exams }
+import ./samples { Sample, agree, clotting, column, doctors, exams, shown }
 
 fn values(predictions: [Interval]) -> List<F64> { predictions.map(prediction => prediction.value) }
 
@@ -91,6 +91,11 @@ test "a model with no predictors predicts for each exposure, or else once" {
   model = glm.fit(:poisson, [], [2.0, 4.0])
   expect agree(values(model.predict([], [1.0, 10.0])), [3.0, 30.0])
   expect agree(values(model.predict([])), [3.0])
+}
+
+test "a model with no predictors predicts for each row of a predictor that it ignores" {
+  found = glm.fit(:poisson, [], [2.0, 4.0]).predict([column("x", [1, 2, 3])])
+  expect found.size == 3 and found.all(each => shown(each) == "3.0000 1.3478 6.6776")
 }
 
 test "bad rows for a prediction are refused" {

@@ -72,6 +72,14 @@ test "a test without the predictor that had the holes uses the model's rows" {
   expect rounded([found.drop, found.p_value]) == "6.5505 0.0105" and found.degrees == 1
 }
 
+test "a code for unknown is skipped, once it's turned into a missing value" {
+  coded_ages: List<F64> = [20, 30, 40, 50, 60, 999999999]
+  ages = coded_ages.map(age => if age == 999999999.0 { F64.nan() } else { age })
+  model = with_x(:poisson, ages, [2, 4, 8, 16, 32, 10]).fit_skipping()
+  expect model.skipped_rows() == [6]
+  expect shown(model.estimates()[0].ratio) == "1.0718 1.0474 1.0968"
+}
+
 test "a skipped row doesn't hide separation" {
   dose = column("dose", [1, 2, 3, 4, 1])
   age = Predictor { name: "age", values: [30, 50, 40, 35, hole] }
@@ -101,6 +109,15 @@ test "a list of the wrong length is refused, even if its extra value is missing"
     and found == length
   expect Sample { ..sample, sizes: long[..] }.fit_skipping() fails :wrong_size_length(found)
     and found == length
+}
+
+test "with skipping, a wrong length is reported before a bad value, but after a bad outcome" {
+  sample = Sample { ..with_x(:poisson, [1, infinity, 3, 4], [3, 5, 4, 8]), exposures: [1, 1, 1] }
+  expect sample.fit() fails :predictor_not_finite("x", [2])
+  expect sample.fit_skipping() fails :wrong_exposure_length(Length { expected: 4, found: 3 })
+
+  negative = Sample { ..sample, outcomes: [3, 5, -4, 8] }
+  expect negative.fit_skipping() fails :impossible_outcomes(:poisson, [3])
 }
 
 test "a failure numbers the rows as they were given" {

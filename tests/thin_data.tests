@@ -4,7 +4,7 @@ import random
 
 import glm { Family, Predictor }
 
-import ./samples { Sample, column, draw_count, draw_yeses }
+import ./samples { Sample, column, draw_count, draw_yeses, floats, rounded }
 
 // Rows of predictors that are 1 with this chance, and otherwise 0.
 fn coins(edit rng: random.Rng, row_count: Size, count: Size, chance: F64) -> List<List<Int>> {
@@ -129,4 +129,23 @@ test "the warning is never withheld from a model with up to three predictors" {
   yeses = [0.0, 2.0, 0.0, 2.0, 0.0, 2.0] + List.filled(2 * (count - 2), 1.0)
   warning = paired_groups(:logistic, yeses, yeses.map(_ => 2.0)).fit().overdispersion()
   expect (warning is not none) == (count <= 3)
+}
+
+test "eight thin groups get no warning, until one more event makes the variation strong enough" {
+  earlier = floats([0, 1, 0, 1, 0, 4, 0, 2, 3, 5, 0, 2, 1, 5, 0])
+  expect paired_groups(:poisson, earlier + [3.0]).fit().overdispersion() is none
+  expect paired_groups(:poisson, earlier + [4.0]).fit().overdispersion() is some(warning)
+    and rounded([warning.dispersion, warning.p_value]) == "2.3095 0.0231"
+}
+
+test "a few rows that expect next to nothing don't make the data look thin" {
+  predictors = [
+    column("a", [3, 3, 1, 2, 3, 3, 1, 0]),
+    column("b", [0, 2, 2, 0, 3, 3, 3, 2]),
+    column("c", [2, 1, 1, 2, 2, 1, 2, 0]),
+    column("d", [0, 3, 1, 3, 0, 3, 3, 1]),
+  ]
+
+  expect glm.fit(:poisson, predictors, [1, 5, 1, 0, 2, 0, 0, 0]).overdispersion() is some(warning)
+    and rounded([warning.dispersion, warning.p_value]) == "4.1681 0.0239"
 }
