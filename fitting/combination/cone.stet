@@ -3,7 +3,7 @@
 
 import math
 
-import ./least_squares { add_multiple, norm }
+import ../least_squares { add_multiple, norm }
 
 // A wall that the direction is pressed against. `coordinates` are those of its normal in the first
 // few vectors of the basis, and `force` is how hard it pushes back.
