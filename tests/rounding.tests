@@ -160,3 +160,10 @@ test "one predictor gets no allowance for rounding, even beside another" {
   predictors = each<List<Predictor>>([x], [x, decimals("z", 0, [1, 4, 2, 2, 5, 0], 1.0)])
   expect glm.fit(:logistic, predictors, floats([0, 0, 0, 1, 1, 1])) succeeds
 }
+
+test "each of two predictors that only rounding would let separate loses its allowance" {
+  start = 1.7e9
+  x = Predictor { name: "x", values: [-2.0, -1.0, 3e-7, 0.0, 1.0, 2.0].map(each => start + each) }
+  z = Predictor { name: "z", values: [-1.0, -5.0, 3e-7, 0.0, 4.0, 1.0].map(each => start + each) }
+  expect glm.fit(:logistic, [x, z], floats([0, 0, 0, 1, 1, 1])) succeeds
+}
