@@ -5,15 +5,9 @@ import random
 
 import glm { Family, Predictor }
 
-const row_count = 2400
+import ../tests/indicators { indicators }
 
-// A column for each group but the first.
-fn indicators(prefix: Str, group_count: Size, groups: [Int]) -> List<Predictor> {
-  List.filled_by(group_count - 1, at => Predictor {
-    name: "{prefix} {at + 1}",
-    values: groups.map(group => if group == at + 1 { 1.0 } else { 0.0 }),
-  })
-}
+const row_count = 2400
 
 // Fits the outcomes, and then the same ones with no events in the empty rows. Returns the names.
 fn refusal(
@@ -44,7 +38,7 @@ fn main() {
   towns = List.filled_by(row_count, row => row % 200)
   trades = List.filled_by(row_count, _ => rng.below(120))
   outcomes = List.filled_by(row_count, row => F64(row / 200 % 2))
-  (by_town, by_trade) = (indicators("town", 200, towns), indicators("trade", 120, trades))
+  (by_town, by_trade) = (indicators(towns, "town"), indicators(trades, "trade"))
   unrelated = List.filled_by(10, at => Predictor {
     name: "x{at}",
     values: List.filled_by(row_count, _ => rng.normal()),

@@ -1,17 +1,16 @@
 // Fits a million single rows with rare yeses and a group of five, which should take about as long
 // as the same rows without that group.
 
-import glm { Model, Predictor }
+import glm { Model }
 
-data Group { name: Text, yeses: Size, size: Size }
+import ../tests/indicators { indicators }
+
+data Group { yeses: Size, size: Size }
 
 // Fits a row for each case, with a predictor for each group but the first.
 fn timed_fit(groups: [Group]) -> (Model, Duration) {
-  predictors = groups[1..].map(chosen => Predictor {
-    name: chosen.name,
-    values: groups.flat_map(each => List.filled(each.size, if each == chosen { 1.0 } else { 0.0 })),
-  })
-
+  members = List.filled_by(groups.size, at => List.filled(groups[at].size, at))
+  predictors = indicators(members.flat_map(each => each))
   outcomes = groups.flat_map(each => List.filled_by(each.size, at => if at < each.yeses {
     1.0
   } else {
@@ -25,9 +24,9 @@ fn timed_fit(groups: [Group]) -> (Model, Duration) {
 
 fn main() {
   groups = [
-    Group { name: "a", yeses: 10, size: 650_000 },
-    Group { name: "b", yeses: 800, size: 350_000 },
-    Group { name: "c", yeses: 4, size: 5 },
+    Group { yeses: 10, size: 650_000 },
+    Group { yeses: 800, size: 350_000 },
+    Group { yeses: 4, size: 5 },
   ]
 
   (_, without) = timed_fit(groups[..2])

@@ -46,20 +46,7 @@ fn Groups.gathered(self) -> Sample {
   }
 }
 
-fn Groups.for_each_case(self, values: [F64]) -> List<F64> {
-  List
-    .filled_by(values.size, row => List.filled(@cases[row].size, values[row]))
-    .flat_map(row => row)
-}
-
-fn Groups.spread(self) -> Sample {
-  Sample {
-    family: @family,
-    predictors: @predictors.map(each => Predictor { ..each, values: @for_each_case(each.values) }),
-    outcomes: @cases.flat_map(row => row),
-    exposures: @for_each_case(@exposures),
-  }
-}
+fn Groups.one_by_one(self) -> Sample { @gathered().spread(@cases.flat_map(row => row)) }
 
 fn intervals(model: Model, groups: Groups) -> List<Interval> {
   [model.baseline()]
@@ -70,7 +57,7 @@ fn intervals(model: Model, groups: Groups) -> List<Interval> {
 test "gathering like cases changes no answer, and no separation" (seed: u32) {
   var rng = random.new(seed)
   groups = random_groups(edit rng, each(Family.all))
-  cases = groups.spread().fit() catch glm.Separation(cause) {
+  cases = groups.one_by_one().fit() catch glm.Separation(cause) {
     expect groups.gathered().fit() fails glm.Separation(found) and match cause {
       // Several sets may do, and exact_separation.tests checks the one that's named.
       :separated_by_combination(_) => found is :separated_by_combination(_)
@@ -101,6 +88,6 @@ fn report(sample: Sample) -> Text {
 
 test "sizes that are all 1 are the same as none" (seed: u32) {
   var rng = random.new(seed)
-  cases = random_groups(edit rng, each(Family.all)).spread()
+  cases = random_groups(edit rng, each(Family.all)).one_by_one()
   expect report(Sample { ..cases, sizes: cases.outcomes.map(_ => 1.0) }) == report(cases)
 }

@@ -4,14 +4,8 @@ import random
 
 import glm { Predictor }
 
+import ./indicators { indicators }
 import ./samples { Sample, agree, column, floats, runs, shown }
-
-// A predictor for each group but the first. `groups` has each row's group, counting from 0.
-fn indicators(groups: [Int]) -> List<Predictor> {
-  List.filled_by(groups.max() else 0, at => {
-    column("group {at + 1}", groups.map(group => if group == at + 1 { 1 } else { 0 }))
-  })
-}
 
 test "a yes and a no with different exposures fit beside a large group with few yeses" {
   sample = Sample {
@@ -66,29 +60,6 @@ test "a table of groups gets its best fit, whatever their exposures" (seed: u32)
   }
 }
 
-// The table's cases, with a row for each.
-fn as_single_rows(groups: Sample) -> Sample {
-  sizes = groups.sizes else panic("the groups are a table")
-  Sample {
-    family: :logistic,
-    predictors: groups.predictors.map(each => Predictor {
-      ..each,
-      values: for_each_case(each.values, sizes),
-    }),
-    outcomes: List.filled_by(sizes.size, row => row).flat_map(row => {
-      yeses = groups.outcomes[row]
-      for_each_case([1.0, 0.0], [yeses, sizes[row] - yeses])
-    }),
-    exposures: groups.exposures.map(exposures => for_each_case(exposures, sizes)),
-  }
-}
-
-fn for_each_case(values: [F64], sizes: [F64]) -> List<F64> {
-  runs(List.filled_by(sizes.size, row => {
-    (sizes[row].to_int(0, 1_000_000) else panic("too many cases"), values[row])
-  }))
-}
-
 // A table with a row for each group.
 fn one_row_each(yeses: [Int], sizes: [Int]) -> Sample {
   Sample {
@@ -106,7 +77,7 @@ test "rare yeses with one small group fit as single rows, with the table's ratio
     (one_row_each([5, 400, 9], [50_000, 500, 10]), [39_996.0, 89_991.0]),
   )
 
-  found = as_single_rows(groups).fit().estimates().map(each => each.ratio)
+  found = groups.as_single_rows().fit().estimates().map(each => each.ratio)
   expected = groups.fit().estimates().map(each => each.ratio)
   expect agree(found.map(each => each.value), ratios, 1e-6)
   expect agree(found.map(each => each.low), expected.map(each => each.low))
@@ -114,7 +85,7 @@ test "rare yeses with one small group fit as single rows, with the table's ratio
 }
 
 test "the small group's interval is the one that's worked out by hand" {
-  found = as_single_rows(one_row_each([50, 450, 1], [50_000, 2000, 2])).fit().estimates()
+  found = one_row_each([50, 450, 1], [50_000, 2000, 2]).as_single_rows().fit().estimates()
   expect shown(found[0].ratio) == "290.0323 215.6113 390.1405"
   expect found[1].ratio.low.to_fixed(2) == "61.63" and found[1].ratio.high.to_fixed(2) == "16194.08"
 }
@@ -123,7 +94,7 @@ test "groups get their best fit as single rows too, in about as many steps" (see
   var rng = random.new(seed)
   for _ in 0..3 {
     groups = random_groups(edit rng, 5000.0)
-    model = as_single_rows(groups).fit()
+    model = groups.as_single_rows().fit()
     expect is_best(model, groups)
 
     // Rounding can decide whether the last step or two are taken.

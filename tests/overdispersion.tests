@@ -2,6 +2,7 @@ import random
 
 import glm { Family, Model, Predictor }
 
+import ./indicators { indicators }
 import ./samples { agree, clotting, column, doctors, draw_count, exams, faults, floats }
 
 test "counts that vary too much get a warning that says by how much" {
@@ -139,10 +140,7 @@ test "where every row expects five events, the warning quotes the model's disper
   // Every share is from 20% to 80%, and the first two rows always differ enough for a warning. The
   // last row has a group to itself, so it has no degree of freedom to give.
   groups = [0, 0, 1] + List.filled_by(rng.below(8), _ => rng.below(2)) + [2]
-  predictors = [1, 2].map(group => {
-    column("group {group}", groups.map(each => if each == group { 1 } else { 0 }))
-  })
-
+  predictors = indicators(groups)
   sizes = groups.map(_ => (scale * (1.0 + rng.float())).floor())
   shares = [0.2, 0.8] + groups[2..].map(_ => 0.2 + 0.6 * rng.float())
   totals = List.filled_by(sizes.size, row => (shares[row] * sizes[row]).floor())

@@ -25,6 +25,34 @@ pub fn Sample.uneven(self) -> Sample {
   Sample { ..self, exposures: List.filled_by(@outcomes.size, at => F64(1 + at % 4)) }
 }
 
+// A row for each of a table's cases. `outcomes` has the cases' own, in the order of their rows.
+pub fn Sample.spread(self, outcomes: [F64]) -> Sample {
+  sizes = @sizes else panic("only a table can be spread")
+  Sample {
+    family: @family,
+    predictors: @predictors.map(each => Predictor {
+      ..each,
+      values: for_each_case(each.values, sizes),
+    }),
+    outcomes,
+    exposures: @exposures.map(exposures => for_each_case(exposures, sizes)),
+  }
+}
+
+// A row for each of a logistic table's cases, with each row's yeses before its noes.
+pub fn Sample.as_single_rows(self) -> Sample {
+  sizes = @sizes else panic("only a table can be spread")
+  @spread(List.filled_by(sizes.size, row => row).flat_map(row => {
+    for_each_case([1.0, 0.0], [@outcomes[row], sizes[row] - @outcomes[row]])
+  }))
+}
+
+fn for_each_case(values: [F64], sizes: [F64]) -> List<F64> {
+  runs(List.filled_by(sizes.size, row => {
+    (sizes[row].to_int(0, 1_000_000) else panic("too many cases"), values[row])
+  }))
+}
+
 pub fn floats(values: [Int]) -> List<F64> { values.map(value => F64(value)) }
 
 pub fn column(name: Str, values: [Int]) -> Predictor { Predictor { name, values: floats(values) } }

@@ -4,6 +4,7 @@ import random
 
 import glm { Family, Length, Predictor }
 
+import ./indicators { indicators }
 import ./samples { Sample, agree, column, doses, floats, rounded, shown, table_of }
 
 test "a dose table gets the answers of its cases, and a deviance and dispersion of its own" {
@@ -79,10 +80,7 @@ test "a fixed price doesn't depend on an unrelated predictor, however many bills
 
 // Fits a predictor for each row but the first, and checks that each row gets its own average.
 fn fits_each_row(family: Family, totals: [F64], sizes: [F64]) -> Bool {
-  groups = List.filled_by(sizes.size - 1, at => {
-    column("group {at}", List.filled_by(sizes.size, row => if row == at + 1 { 1 } else { 0 }))
-  })
-
+  groups = indicators(List.filled_by(sizes.size, row => row))
   found = glm.fit(family, groups, totals, sizes: sizes).predict(groups).map(each => each.value)
   agree(found, List.filled_by(sizes.size, row => totals[row] / sizes[row]), 1e-6)
 }

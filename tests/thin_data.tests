@@ -4,6 +4,7 @@ import random
 
 import glm { Family, Predictor }
 
+import ./indicators { indicators }
 import ./samples { Sample, column, draw_count, draw_yeses, floats, rounded }
 
 // Rows of predictors that are 1 with this chance, and otherwise 0.
@@ -111,11 +112,8 @@ test "large counts with a hidden cause are warned about, however many predictors
 
 // Two rows for each group, with a predictor for each group but the first.
 fn paired_groups(family: Family, outcomes: [F64], sizes: [F64]? = none) -> Sample {
-  rows = List.filled_by(outcomes.size, row => {
-    List.filled_by(outcomes.size / 2 - 1, at => if row / 2 == at + 1 { 1 } else { 0 })
-  })
-
-  Sample { family, predictors: as_predictors(rows), outcomes, sizes }
+  predictors = indicators(List.filled_by(outcomes.size, row => row / 2))
+  Sample { family, predictors, outcomes, sizes }
 }
 
 test "many thin groups don't hide a large one that varies far too much" {
