@@ -4,7 +4,8 @@ import random
 
 import glm { Family, Predictor }
 
-import ./samples { draw_count, draw_yeses, floats, rounded, runs }
+import ./samples { floats, rounded, runs }
+import ./simulation { draw_count, draw_yeses }
 
 test "there's no test where rows expect too few events" {
   counts = runs([(368, 0.0), (368, 1.0), (184, 2.0), (61, 3.0), (15, 4.0), (4, 5.0)])

@@ -3,7 +3,8 @@ import random
 import glm { Family, Model, Predictor }
 
 import ./indicators { indicators }
-import ./samples { agree, clotting, column, doctors, draw_count, exams, faults, floats }
+import ./samples { agree, clotting, column, doctors, exams, faults, floats }
+import ./simulation { count_warned, draw_count, simulated }
 
 test "counts that vary too much get a warning that says by how much" {
   warning = doctors().fit().overdispersion() else panic("expected a warning")
@@ -65,34 +66,29 @@ test "steady counts, single answers, amounts and models with no degrees left get
   expect glm.fit(:poisson, [], [7.0]).overdispersion() is none
 }
 
-// Fits counts whose true rate ratio is e. `noise` is the spread of a cause that the model can't
-// see.
-fn simulated(edit rng: random.Rng, row_count: Size, rate: F64, noise: F64) -> Model {
-  xs = List.filled_by(row_count, _ => rng.normal())
-  counts = xs.map(x => draw_count(edit rng, rate * (x + noise * rng.normal()).exp()))
-  glm.fit(:poisson, [Predictor { name: "x", values: xs }], counts)
+// The models of some samples of counts whose true rate ratio is e. `noise` is the spread of a cause
+// that the model can't see.
+fn count_models(samples: Size, row_count: Size, rate: F64, noise: F64) -> List<Model> {
+  simulated(samples, (edit rng) => {
+    xs = List.filled_by(row_count, _ => rng.normal())
+    counts = xs.map(x => draw_count(edit rng, rate * (x + noise * rng.normal()).exp()))
+    glm.fit(:poisson, [Predictor { name: "x", values: xs }], counts)
+  })
 }
 
 test "true Poisson counts are seldom warned about, even rare ones, and their intervals hold" {
   (row_count, rate) = each((30, 10.0), (300, 0.05))
-  var rng = random.new(1), warned = 0, covered = 0
-  for _ in 0..400 {
-    model = simulated(edit rng, row_count, rate, 0.0)
-    ratio = model.estimates()[0].ratio
-    if model.overdispersion() is not none { warned += 1 }
-    if ratio.low < (1.0).exp() < ratio.high { covered += 1 }
-  }
+  models = count_models(400, row_count, rate, 0.0)
+  ratios = models.map(model => model.estimates()[0].ratio)
+  covered = ratios.count(ratio => ratio.low < (1.0).exp() < ratio.high)
 
   // These are 5% and 95% of 400, give or take three standard deviations.
-  expect 7 <= warned <= 33
+  expect 7 <= count_warned(models) <= 33
   expect 367 <= covered <= 393
 }
 
 test "counts with a hidden cause are warned about" {
-  var rng = random.new(1)
-  for _ in 0..50 {
-    expect simulated(edit rng, 100, 5.0, 0.6).overdispersion() is not none
-  }
+  expect count_warned(count_models(50, 100, 5.0, 0.6)) == 50
 }
 
 test "rows that expect next to no events change no warning, and bring none" (seed: u32) {
@@ -123,14 +119,13 @@ fn numbers(warning: glm.Overdispersion?) -> List<F64> {
 test "among many brief rows, counts are warned about if they vary too much, and seldom if not" {
   (noise, fewest, most) = each((0.0, 0, 11), (0.5, 95, 100))
   hours = List.filled(20, 1.0) + List.filled(1000, each(1e-3, 1e-4))
-  var rng = random.new(1), warned = 0
-  for _ in 0..100 {
+  models = simulated(100, (edit rng) => {
     counts = hours.map(each => draw_count(edit rng, 20.0 * each * (noise * rng.normal()).exp()))
-    if glm.fit(:poisson, [], counts, hours).overdispersion() is not none { warned += 1 }
-  }
+    glm.fit(:poisson, [], counts, hours)
+  })
 
   // The limit of 11 is 5% and three standard deviations.
-  expect fewest <= warned <= most
+  expect fewest <= count_warned(models) <= most
 }
 
 test "where every row expects five events, the warning quotes the model's dispersion" (seed: u32) {

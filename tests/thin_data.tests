@@ -2,10 +2,11 @@
 
 import random
 
-import glm { Family, Predictor }
+import glm { Family, Model, Predictor }
 
 import ./indicators { indicators }
-import ./samples { Sample, column, draw_count, draw_yeses, floats, rounded }
+import ./samples { Sample, column, floats, rounded }
+import ./simulation { count_warned, draw_count, draw_yeses, simulated }
 
 // Rows of predictors that are 1 with this chance, and otherwise 0.
 fn coins(edit rng: random.Rng, row_count: Size, count: Size, chance: F64) -> List<List<Int>> {
@@ -41,16 +42,16 @@ fn people(edit rng: random.Rng, people_count: Size, count: Size, chance: F64) ->
   answers(edit rng, alike.keys(), alike.values().map(size => F64(size)), 0.0)
 }
 
-// The share of this many fits that get the warning. Samples that get no model don't count.
-fn share_warned(fits: Size, draw: fn(edit random.Rng) -> Sample) -> F64 {
-  var rng = random.new(1), fitted = 0, warned = 0
-  while fitted < fits {
-    model = draw(edit rng).fit() catch _ { continue }
-    fitted += 1
-    if model.overdispersion() is not none { warned += 1 }
+// Thin data is often separated, so this draws samples until one gets a model.
+fn first_model(edit rng: random.Rng, draw: fn(edit random.Rng) -> Sample) -> Model {
+  loop {
+    return draw(edit rng).fit() catch _ { continue }
   }
+}
 
-  F64(warned) / F64(fits)
+// The share of this many fits that get the warning.
+fn share_warned(fits: Size, draw: fn(edit random.Rng) -> Sample) -> F64 {
+  F64(count_warned(simulated(fits, (edit rng) => first_model(edit rng, draw)))) / F64(fits)
 }
 
 const acceptable = 1.0 / 9.0

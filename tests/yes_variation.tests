@@ -2,9 +2,10 @@
 
 import random
 
-import glm { Predictor }
+import glm { Model, Predictor }
 
-import ./samples { Sample, agree, draw_yeses, floats, rounded, runs, table_of }
+import ./samples { Sample, agree, floats, rounded, runs, table_of }
+import ./simulation { count_warned, draw_yeses, simulated }
 
 // Three litters of 50 at each of two doses.
 fn litters(yeses: [Int]) -> Sample { table_of(:logistic, [0, 0, 0, 1, 1, 1], yeses, [50; 6]) }
@@ -106,22 +107,18 @@ test "a flood of yeses where almost none are expected only warns by dragging the
   expect quoted(with_rows(steady(), 1, 0.0, 20.0, 50.0, 1e-4)) != []
 }
 
-// How many of some random tables get the warning. `shape` has numbers of rows, each with their
-// size. `noise` is the spread of a cause that the model can't see.
-fn warnings(tables: Size, shape: [(Size, F64)], log_odds: F64, noise: F64) -> Int {
-  var rng = random.new(1), warned = 0
+// The models of some random tables. `shape` has numbers of rows, each with their size. `noise` is
+// the spread of a cause that the model can't see.
+fn table_models(tables: Size, shape: [(Size, F64)], log_odds: F64, noise: F64) -> List<Model> {
   sizes = runs(shape)
-  for _ in 0..tables {
+  simulated(tables, (edit rng) => {
     xs = sizes.map(_ => rng.normal())
     yeses = List.filled_by(sizes.size, row => {
       draw_yeses(edit rng, sizes[row], log_odds + 0.3 * xs[row] + noise * rng.normal())
     })
 
-    model = glm.fit(:logistic, [Predictor { name: "x", values: xs }], yeses, sizes: sizes)
-    if model.overdispersion() is not none { warned += 1 }
-  }
-
-  warned
+    glm.fit(:logistic, [Predictor { name: "x", values: xs }], yeses, sizes: sizes)
+  })
 }
 
 test "about 1 true table in 20 gets the warning" {
@@ -136,12 +133,12 @@ test "about 1 true table in 20 gets the warning" {
   )
 
   // This is 5% of 400, give or take three standard deviations.
-  expect 7 <= warnings(400, shape, log_odds, 0.0) <= 33
+  expect 7 <= count_warned(table_models(400, shape, log_odds, 0.0)) <= 33
 }
 
 test "rows that are left out bring no warning by holding all the degrees of freedom" {
   (size, log_odds) = each((1.0, 0.0), (2.0, -7.0))
-  expect warnings(200, [(2, 20_000.0), (30, size)], log_odds, 0.0) <= 10
+  expect count_warned(table_models(200, [(2, 20_000.0), (30, size)], log_odds, 0.0)) <= 10
 }
 
 test "yeses with a hidden cause are warned about, even among many rows that can't show it" {
@@ -152,5 +149,5 @@ test "yeses with a hidden cause are warned about, even among many rows that can'
     ([(20, 20_000.0), (1000, 20.0)], -7.0),
     ([(20, 20_000.0), (1000, 20.0)], 7.0),
   )
-  expect warnings(30, shape, log_odds, 1.0) == 30
+  expect count_warned(table_models(30, shape, log_odds, 1.0)) == 30
 }
