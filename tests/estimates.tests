@@ -7,7 +7,7 @@ import ./samples { Sample, agree, clotting, column, doctors, exams, floats }
 fn ends(interval: Interval) -> List<F64> { [interval.low, interval.high] }
 
 // The standard error, the p-value and the ends of the ratio's interval.
-fn numbers(estimate: Estimate) -> List<F64> {
+fn uncertainty(estimate: Estimate) -> List<F64> {
   [estimate.standard_error, estimate.p_value] + ends(estimate.ratio)
 }
 
@@ -17,7 +17,7 @@ test "odds ratios match the reference" {
   expect hours.name == "hours"
     and agree([hours.coefficient, hours.ratio.value], [1.50464542837, 4.50255686833])
   expect agree(
-    numbers(hours),
+    uncertainty(hours),
     [0.628720845945, 0.0167028073404, 1.31307959473, 15.4392912918],
     1e-6,
   )
@@ -29,12 +29,12 @@ test "rate ratios match the reference" {
   estimates = model.estimates()
   expect estimates.map(estimate => estimate.name) == ["smokes", "age"]
   expect agree(
-    numbers(estimates[0]),
+    uncertainty(estimates[0]),
     [0.107196076229, 0.00015009942649, 1.21685502405, 1.85237866602],
     1e-6,
   )
   expect agree(
-    numbers(estimates[1]),
+    uncertainty(estimates[1]),
     [0.0029045045096, 4.14399668392e-182, 1.08100443853, 1.09338248997],
     1e-6,
   )
@@ -46,7 +46,7 @@ test "a gamma model estimates its dispersion, and uses Student's t" {
   model = clotting().fit()
   expect agree([model.dispersion() else 0.0], [0.166192664504])
   expect agree(
-    numbers(model.estimates()[1]),
+    uncertainty(model.estimates()[1]),
     [0.1921762296, 0.0258447982686, 0.412768540345, 0.936467554088],
     1e-6,
   )
@@ -57,7 +57,7 @@ test "unequal exposures count in a logistic model's intervals and dispersion" {
   model = exams().uneven().fit()
   expect agree([model.dispersion() else 0.0], [0.977316202125])
   expect agree(
-    numbers(model.estimates()[0]),
+    uncertainty(model.estimates()[0]),
     [0.648464198763, 0.0164659427311, 1.32886269994, 16.8821426148],
     1e-6,
   )
@@ -68,7 +68,7 @@ test "unequal exposures count in a gamma model's intervals and dispersion" {
   model = clotting().uneven().fit()
   expect agree([model.dispersion() else 0.0], [0.68268052103])
   expect agree(
-    numbers(model.estimates()[1]),
+    uncertainty(model.estimates()[1]),
     [0.389495548692, 0.096443223867, 0.218501506879, 1.14960436473],
     1e-6,
   )
@@ -92,7 +92,7 @@ test "the unit of exposure changes no interval or test, and not the warning" {
   hours = by_hour.exposures else panic("an uneven sample has exposures")
   before = by_hour.fit()
   after = Sample { ..by_hour, exposures: hours.map(each => each * factor) }.fit()
-  expect agree(numbers(after.estimates()[0]), numbers(before.estimates()[0]), 1e-5)
+  expect agree(uncertainty(after.estimates()[0]), uncertainty(before.estimates()[0]), 1e-5)
   expect agree(ends(after.baseline()).map(each => each * factor), ends(before.baseline()), 1e-5)
   expect after.summary() == before.summary()
 }

@@ -86,9 +86,22 @@ fn Grid.causes(self) -> List<Separation> {
 
 fn names(chosen: [Int]) -> List<Text> { chosen.map(at => "x{at}") }
 
-fn Grid.fit(self) -> glm.Model {
-  predictors = List.filled_by(3, at => column("x{at}", @columns[at]))
-  glm.fit(@family, predictors, floats(@outcomes), sizes: @sizes.map(sizes => floats(sizes)))
+fn Grid.sample(self) -> Sample {
+  Sample {
+    family: @family,
+    predictors: List.filled_by(3, at => column("x{at}", @columns[at])),
+    outcomes: floats(@outcomes),
+    sizes: @sizes.map(sizes => floats(sizes)),
+  }
+}
+
+// The sample has to fail with one of the causes, or get a model if there are none.
+fn expect_one_of(causes: [Separation], sample: Sample) {
+  if causes.is_empty() {
+    expect sample.fit() succeeds
+  } else {
+    expect sample.fit() fails Separation(cause) and causes.has(cause)
+  }
 }
 
 test "the names are enough to separate the outcomes, and none can be left out" (seed: u32) {
@@ -96,12 +109,7 @@ test "the names are enough to separate the outcomes, and none can be left out" (
   var rng = random.new(seed)
   for _ in 0..5 {
     grid = random_grid(edit rng, family)
-    causes = grid.causes()
-    if causes.is_empty() {
-      expect grid.fit() succeeds
-    } else {
-      expect grid.fit() fails Separation(cause) and causes.has(cause)
-    }
+    expect_one_of(grid.causes(), grid.sample())
   }
 }
 
@@ -118,12 +126,7 @@ test "a table's names are those that its cases need, whatever its sizes" (seed: 
   for _ in 0..5 {
     var grid = random_grid(edit rng, :logistic)
     grid.make_table(edit rng, most_cases)
-    causes = grid.causes()
-    if causes.is_empty() {
-      expect grid.fit() succeeds
-    } else {
-      expect grid.fit() fails Separation(cause) and causes.has(cause)
-    }
+    expect_one_of(grid.causes(), grid.sample())
   }
 }
 
@@ -133,19 +136,8 @@ test "the names are those of the whole numbers, wherever the scales have their z
   for _ in 0..3 {
     var grid = random_grid(edit rng, family)
     if family == :logistic { grid.make_table(edit rng, 1 + rng.below(3)) }
-    sample = Sample {
-      family,
-      predictors: on_any_scales(edit rng, grid.columns, digits),
-      outcomes: floats(grid.outcomes),
-      sizes: grid.sizes.map(sizes => floats(sizes)),
-    }
-
-    causes = grid.causes()
-    if causes.is_empty() {
-      expect sample.fit() succeeds
-    } else {
-      expect sample.fit() fails Separation(cause) and causes.has(cause)
-    }
+    predictors = on_any_scales(edit rng, grid.columns, digits)
+    expect_one_of(grid.causes(), Sample { ..grid.sample(), predictors })
   }
 }
 
@@ -163,7 +155,7 @@ fn Grid.add_outlier(edit self, edit rng: random.Rng) {
 type Verdict = fitted | separated(Separation) | not_converged
 
 fn Grid.verdict(self) -> Verdict {
-  _ = @fit() catch e {
+  _ = @sample().fit() catch e {
     return match e {
       Separation(cause) => :separated(cause)
       glm.NotConverged(_) => :not_converged
@@ -174,12 +166,7 @@ fn Grid.verdict(self) -> Verdict {
   :fitted
 }
 
-test "beside an outlier, separated data gets no model, and other data isn't called separated" (
-  seed: u32,
-) {
-  var rng = random.new(seed)
-  var grid = random_grid(edit rng, each(Family.logistic, Family.poisson))
-  grid.add_outlier(edit rng)
+fn expect_no_wrong_verdict(grid: Grid) {
   if grid.is_separated_by([0, 1, 2]) {
     expect grid.verdict() is not :fitted
   } else {
@@ -187,16 +174,21 @@ test "beside an outlier, separated data gets no model, and other data isn't call
   }
 }
 
+test "beside an outlier, separated data gets no model, and other data isn't called separated" (
+  seed: u32,
+) {
+  var rng = random.new(seed)
+  var grid = random_grid(edit rng, each(Family.logistic, Family.poisson))
+  grid.add_outlier(edit rng)
+  expect_no_wrong_verdict(grid)
+}
+
 test "beside an outlier, a table of huge rows is judged as its cases are" (seed: u32) {
   var rng = random.new(seed)
   var grid = random_grid(edit rng, :logistic)
   grid.add_outlier(edit rng)
   grid.make_table(edit rng, each(4, 1_000_000_000_000))
-  if grid.is_separated_by([0, 1, 2]) {
-    expect grid.verdict() is not :fitted
-  } else {
-    expect grid.verdict() is not :separated(_)
-  }
+  expect_no_wrong_verdict(grid)
 }
 
 test "beside an outlier, the right combination is named at least 98 times in 100" {

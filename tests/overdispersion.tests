@@ -3,7 +3,7 @@ import random
 import glm { Family, Model, Predictor }
 
 import ./indicators { indicators }
-import ./samples { agree, clotting, column, doctors, exams, faults, floats }
+import ./samples { Sample, agree, clotting, column, doctors, exams, faults, floats, quoted }
 import ./simulation { count_warned, draw_count, simulated }
 
 test "counts that vary too much get a warning that says by how much" {
@@ -96,24 +96,23 @@ test "rows that expect next to no events change no warning, and bring none" (see
   noise = each(0.0, 0.6)
   xs = List.filled_by(30, _ => rng.normal())
   counts = xs.map(x => draw_count(edit rng, 8.0 * (0.5 * x + noise * rng.normal()).exp()))
-  before = glm.fit(:poisson, [Predictor { name: "x", values: xs }], counts).overdispersion()
+  before = Sample {
+    family: :poisson,
+    predictors: [Predictor { name: "x", values: xs }],
+    outcomes: counts,
+  }
 
   // A row can expect little because it's brief, or because of its predictors.
   (x, hours) = each((0.0, 1e-20), (-1e4, 1.0))
   extra = 1 + rng.below(1000)
-  after = glm.fit(
-    :poisson,
-    [Predictor { name: "x", values: xs + List.filled(extra, x) }],
-    counts + List.filled(extra, 0.0),
-    List.filled(xs.size, 1.0) + List.filled(extra, hours),
-  ).overdispersion()
+  after = Sample {
+    family: :poisson,
+    predictors: [Predictor { name: "x", values: xs + List.filled(extra, x) }],
+    outcomes: counts + List.filled(extra, 0.0),
+    exposures: List.filled(xs.size, 1.0) + List.filled(extra, hours),
+  }
 
-  expect agree(numbers(after), numbers(before), 1e-3)
-}
-
-fn numbers(warning: glm.Overdispersion?) -> List<F64> {
-  found = warning else return []
-  [found.dispersion, found.p_value]
+  expect agree(quoted(after), quoted(before), 1e-3)
 }
 
 test "among many brief rows, counts are warned about if they vary too much, and seldom if not" {

@@ -1,18 +1,13 @@
 import glm { Interval, Predictor }
 
-import ./samples { Sample, agree, clotting, column, doctors, exams, shown }
+import ./samples { Sample, agree, clotting, column, doctors, exams, shown, value_and_ends }
 
 fn values(predictions: [Interval]) -> List<F64> { predictions.map(prediction => prediction.value) }
-
-// Each row's value, and then the ends of its interval.
-fn numbers(predictions: [Interval]) -> List<F64> {
-  predictions.flat_map(each => [each.value, each.low, each.high])
-}
 
 test "each predicted probability has its own interval, which matches the reference" {
   found = exams().uneven().fit().predict([column("hours", [1, 3, 6])], [1.0, 2.0, 0.5], level: 0.8)
   expect agree(
-    numbers(found),
+    found.flat_map(value_and_ends),
     [
       0.0308669149925, 0.00658916963111, 0.132651309356,
       0.588316449683, 0.371587729087, 0.775465037829,
@@ -26,7 +21,7 @@ test "each predicted count has its own interval, which matches the reference" {
   rows = [column("smokes", [0, 1, 1]), column("age", [45, 62, 90])]
   found = doctors().fit().predict(rows, [1000.0, 250.0, 10.0], level: 0.8)
   expect agree(
-    numbers(found),
+    found.flat_map(value_and_ends),
     [
       1.04412257808, 0.903159852216, 1.20708638164,
       1.62282739472, 1.54110733814, 1.7088808079,
@@ -40,7 +35,7 @@ test "each predicted mean has its own interval, which matches the reference" {
   rows = [column("plasma", [8, 50, 120]), column("lot", [0, 1, 1])]
   found = clotting().uneven().fit().predict(rows, [1.0, 3.0, 0.5], level: 0.8)
   expect agree(
-    numbers(found),
+    found.flat_map(value_and_ends),
     [
       35.5723865914, 22.5618338344, 56.0856310303,
       29.3946367919, 20.1321649587, 42.9186167459,
@@ -76,7 +71,7 @@ test "the unit of exposure changes no prediction" {
   minutes = hours.map(each => each * 60.0)
   by_hour = Sample { ..sample, exposures: hours }.fit().predict(sample.predictors, hours)
   by_minute = Sample { ..sample, exposures: minutes }.fit().predict(sample.predictors, minutes)
-  expect agree(numbers(by_minute), numbers(by_hour), 1e-6)
+  expect agree(by_minute.flat_map(value_and_ends), by_hour.flat_map(value_and_ends), 1e-6)
 }
 
 test "predictors are matched by name, and others are ignored" {

@@ -94,7 +94,17 @@ pub fn table_of(family: Family, xs: [Int], totals: [Int], sizes: [Int]) -> Sampl
 // The numbers to four decimal places.
 pub fn rounded(values: [F64]) -> Text { values.map(value => value.to_fixed(4)).join(" ") }
 
-pub fn shown(interval: Interval) -> Text { rounded([interval.value, interval.low, interval.high]) }
+pub fn value_and_ends(interval: Interval) -> List<F64> {
+  [interval.value, interval.low, interval.high]
+}
+
+pub fn shown(interval: Interval) -> Text { rounded(value_and_ends(interval)) }
+
+// The dispersion and the p-value that the sample's warning quotes, or nothing if it gets none.
+pub fn quoted(sample: Sample) -> List<F64> {
+  warning = sample.fit().overdispersion() else return []
+  [warning.dispersion, warning.p_value]
+}
 
 // Deaths out of 20 at each of four doses.
 pub fn doses() -> Sample { table_of(:logistic, [1, 2, 3, 4], [2, 9, 13, 19], [20; 4]) }

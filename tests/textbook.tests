@@ -6,7 +6,7 @@ import random
 
 import glm { Family, Interval, Predictor }
 
-import ./samples { Sample, agree, floats }
+import ./samples { Sample, agree, floats, value_and_ends }
 
 // Predictors on very different scales, unequal exposures, and outcomes that depend on both.
 fn random_sample(edit rng: random.Rng, family: Family, row_count: Size) -> Sample {
@@ -118,8 +118,6 @@ fn Textbook.standard_error(self, row: [F64]) -> F64 {
   math.dot(row, @covariance.map(each => math.dot(each, row))).sqrt()
 }
 
-fn numbers(interval: Interval) -> List<F64> { [interval.value, interval.low, interval.high] }
-
 test "a model reports what the textbook works out from its coefficients" (seed: u32) {
   family = each(Family.all)
   var rng = random.new(seed)
@@ -146,12 +144,14 @@ test "a model reports what the textbook works out from its coefficients" (seed: 
 
     // In a tiny unit, a ratio can overflow.
     ends = [0.0, -critical, critical].map(reach => (coefficient + reach * error).exp())
-    if coefficient.abs() + critical * error < 100.0 { expect agree(numbers(estimate.ratio), ends) }
+    if coefficient.abs() + critical * error < 100.0 {
+      expect agree(value_and_ends(estimate.ratio), ends)
+    }
   }
 
   for row, prediction in model.predict(sample.predictors, sample.exposures, level: 0.8) {
     margin = critical * expected.standard_error(expected.rows[row])
     ends = [0.0, -margin, margin].map(reach => mean_of(family, expected.linears[row] + reach))
-    expect agree(numbers(prediction), ends)
+    expect agree(value_and_ends(prediction), ends)
   }
 }

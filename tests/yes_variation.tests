@@ -4,7 +4,7 @@ import random
 
 import glm { Model, Predictor }
 
-import ./samples { Sample, agree, floats, rounded, runs, table_of }
+import ./samples { Sample, agree, floats, quoted, rounded, runs, table_of }
 import ./simulation { count_warned, draw_yeses, simulated }
 
 // Three litters of 50 at each of two doses.
@@ -43,11 +43,6 @@ fn with_singles(sample: Sample, yeses: [Size]) -> Sample {
   }
 
   all
-}
-
-fn quoted(sample: Sample) -> List<F64> {
-  warning = sample.fit().overdispersion() else return []
-  [warning.dispersion, warning.p_value]
 }
 
 test "litters that differ get a warning about yeses, which changes no interval" {
