@@ -42,13 +42,17 @@ pub fn Model.overdispersion(self) -> Overdispersion? {
   }
 
   if @residual_degrees() <= 0 { return none }
-  found = match @family() {
-    :poisson => try @count_variation()
-    :logistic if @has_groups() => try (@refit_on_groups() else self).yes_variation()
+  tally = match @family() {
+    :poisson => @tally()
+    :logistic if @has_groups() => (@refit_on_groups() else self).tally()
     :logistic | :gamma => return none
   }
 
-  if found.dispersion > 1.0 and found.p_value < warning_level { found } else { none }
+  if not tally.has_rows() or @is_too_thin(tally) { return none }
+
+  (dispersion, p_value) = (@quoted_dispersion(tally), tally.p_value(@least_degrees()))
+  if not (dispersion > 1.0 and p_value < warning_level) { return none }
+  Overdispersion { dispersion, p_value, family: @family() }
 }
 
 // Whether the row expects at least five events, or five yeses and five noes, which takes ten cases.
@@ -67,92 +71,100 @@ spec fn Model.expects_five_in_each_row(self) -> Bool {
 
 fn Model.has_groups(self) -> Bool { @problem.sizes.any(size => size >= 2.0) }
 
-// The sums for Farrington's (1996) form of Pearson's test. For rare events, Pearson's own statistic
-// varies far more than chi-square, and would warn about many models that are right.
-//
-// A row that expects almost no events can hardly show how outcomes vary, and many such rows would
-// drown the others. So each row's term is weighted, to give it only its share of a row's variance.
-// If every share is 1, `degrees` is the residual degrees and `scale` is 1, as in the plain test.
-//
-// The test allows for each row's leverage as if the model were linear. `overfit` is roughly what
-// that leaves in `excess`, where a row is so small that its fitted logarithm is uncertain.
-data Tally {
-  whole_rows: Int = 0,
-  pearson: F64 = 0.0,
-  excess: F64 = 0.0,
-  degrees: F64 = 0.0,
-  skew: F64 = 0.0,
-  overfit: F64 = 0.0,
-}
-
-// A row's fitted logarithm counts as having at most this variance, so that a few rows which expect
-// next to nothing can't make the data look thin.
-const most_uncertainty = 2.0
-
-// `pearson` has been weighted by the share, and `excess` by its square root.
-fn Tally.add(edit self, share: F64, leverage: F64, variance: F64, pearson: F64, excess: F64) {
-  if share == 1.0 { @whole_rows += 1 }
-  @pearson += pearson
-  @excess += excess
-  @degrees += share * (1.0 - leverage)
-  @skew += share * share.sqrt() * (1.0 - leverage)
-  @overfit += share.sqrt() * leverage * (1.0 - leverage)
-    * min(leverage / variance, most_uncertainty)
-}
-
 // A model with up to this many predictors is never too thin for the warning.
 const few_predictors = 3
 
-// Whether overfitting is large beside chance, and could also account for the excess. The two
-// factors are from simulations, and keep true models to about 1 warning in 9 at worst.
 fn Model.is_too_thin(self, tally: Tally) -> Bool {
-  @scalings.size > few_predictors
-    and tally.overfit > 0.5 * tally.degrees.sqrt()
-    and tally.overfit > 0.2 * tally.excess
+  @scalings.size > few_predictors and tally.is_overfitted()
 }
 
-// If the model is true, `excess` averages 0. It's compared with the chi-square that has the same
-// variance and skew, once that's scaled and moved. Returns none if the data is too thin to tell.
-fn Model.variation(self, tally: Tally, least_degrees: F64 = 0.0) -> Overdispersion? {
-  if @is_too_thin(tally) { return none }
-
-  scale = tally.skew / tally.degrees
-  matched = max(tally.degrees / (scale * scale), least_degrees)
-  p_value = distributions.chi_square_tail(matched + tally.excess / scale, matched)
-
-  // If every row counts in full, the model has the same figure, without the leverages' rounding.
+// If every row counts in full, the model has the tally's figure, without the leverages' rounding.
+fn Model.quoted_dispersion(self, tally: Tally) -> F64 {
   own = if tally.whole_rows == @problem.sizes.size { @dispersion() } else { none }
-  Overdispersion {
-    dispersion: own else (tally.pearson / tally.degrees),
-    p_value,
-    family: @family(),
-  }
+  own else tally.dispersion()
 }
 
-// A row that expects less than one event counts as that much of a row.
-fn Model.count_variation(self) -> Overdispersion? {
-  spec is_plain = @family() == :poisson and @expects_five_in_each_row()
-  claim if result is some(found) {
-    found.family == @family()
-      and if is_plain and @dispersion() is some(own) { identical(found.dispersion, own) }
-  }
+// The rows of yeses that are left out may hold nearly all the degrees of freedom, and a chi-square
+// with a sliver of one takes any misfit at all for a surprise.
+fn Model.least_degrees(self) -> F64 {
+  if @family() == :logistic { 1.0 } else { 0.0 }
+}
+
+// Adds up the rows of a Poisson or a logistic model.
+fn Model.tally(self) -> Tally {
+  spec is_plain = @family() != :gamma and @expects_five_in_each_row()
+  claim if is_plain { result.whole_rows == @problem.sizes.size }
 
   var tally = Tally {}
   for row, linear in @problem.linear_predictors(@descent.coefficients) {
     invariant if is_plain { tally.whole_rows == row }
 
-    count = @problem.outcomes[row]
-    mean = max(@problem.sizes[row] * linear.exp(), F64.smallest_normal())
-    square = (count - mean) * (count - mean)
-    leverage = @leverage(row, mean)
-    share = min(mean, 1.0)
-    prove if is_plain { expects_five(:poisson, @problem.sizes[row], linear) }
-    weight = share.sqrt()
-    excess = (square - count) * (weight / mean) + weight * leverage
-    tally.add(share, leverage, mean, square * (share / mean), excess)
+    if @family() == :poisson {
+      tally.add(@count_term(row, linear))
+    } else if @yes_term(row, linear) is some(term) {
+      tally.add(term)
+    }
   }
 
-  @variation(tally)
+  tally
+}
+
+// A row that expects less than one event counts as that much of a row.
+fn Model.count_term(self, row: Int, linear: F64) -> Term {
+  claim if expects_five(:poisson, @problem.sizes[row], linear) { result.share == 1.0 }
+
+  count = @problem.outcomes[row]
+  mean = max(@problem.sizes[row] * linear.exp(), F64.smallest_normal())
+  square = (count - mean) * (count - mean)
+  leverage = @leverage(row, variance: mean)
+  Term {
+    share: min(mean, 1.0),
+    leverage,
+    variance: mean,
+    pearson: Quotient { dividend: square, divisor: mean },
+    excess: Quotient { dividend: square - count, divisor: mean, addend: leverage },
+  }
+}
+
+// A row that expects fewer yeses than this, or fewer noes, expects almost none.
+const almost_none = 0.01
+
+// Returns none for a row that's left out, which is one of size 1, or one that expects almost no
+// yeses or noes. Any other that expects less than one counts as the square of that, so that a
+// chance pair of yeses brings no warning.
+fn Model.yes_term(self, row: Int, linear: F64) -> Term? {
+  claim if expects_five(:logistic, @problem.sizes[row], linear) { result?.share == 1.0 }
+
+  (yeses, size) = (@problem.outcomes[row], @problem.sizes[row])
+  (yes, no) = (likelihood.mean(:logistic, linear), likelihood.mean(:logistic, -linear))
+  rarer_answers = min(size * yes, size * no)
+  if size < 2.0 or rarer_answers < almost_none { return none }
+
+  variance = likelihood.information(:logistic, size, linear)
+  leverage = @leverage(row, variance)
+  pearson = likelihood.pearson(:logistic, yeses, size, linear)
+  tilt = (no - yes) * likelihood.score(:logistic, yeses, size, linear) / variance
+
+  // A small row has less room to vary than a count, so its term is stretched to match one.
+  expected = 1.0 - leverage * ((size - 1.0) / (size - leverage))
+  excess = (pearson - tilt - expected) * (size / (size - 1.0)).sqrt()
+  Term {
+    share: min(rarer_answers * rarer_answers, 1.0),
+    leverage,
+    variance,
+    pearson: Quotient { dividend: pearson },
+    excess: Quotient { dividend: excess },
+  }
+}
+
+// Nearer to 1 than this, what a leverage leaves of a row's degree of freedom is rounding error.
+const most_leverage = 1.0 - 1e-8
+
+// How much of its degree of freedom the fit takes from a row whose total has this variance.
+fn Model.leverage(self, row: Int, variance: F64) -> F64 {
+  deviation = variance.sqrt()
+  spread = @information.spread(@problem.columns.map(column => deviation * column[row]))
+  min(spread * spread, most_leverage)
 }
 
 // What all the rows of size 1 weigh together in `refit_on_groups`, in cases.
@@ -178,52 +190,4 @@ fn Model.refit_on_groups(self) -> Model? {
 
   descent = solver.solve(problem, default_max_steps) catch NotConverged(_) { return none }
   assemble(@scalings, problem, descent, @skipped)
-}
-
-// A row that expects fewer yeses than this, or fewer noes, expects almost none.
-const almost_none = 0.01
-
-// Rows of size 1, and rows that expect almost no yeses or noes, are left out. Any other that
-// expects less than one counts as the square of that, so that a chance pair of yeses brings no
-// warning. Returns none if no row is left, or the data is too thin.
-fn Model.yes_variation(self) -> Overdispersion? {
-  spec is_plain = @family() == :logistic and @expects_five_in_each_row()
-  claim if result is some(found) {
-    found.family == @family()
-      and if is_plain and @dispersion() is some(own) { identical(found.dispersion, own) }
-  }
-
-  var tally = Tally {}
-  for row, linear in @problem.linear_predictors(@descent.coefficients) {
-    invariant if is_plain { tally.whole_rows == row }
-
-    (yeses, size) = (@problem.outcomes[row], @problem.sizes[row])
-    (yes, no) = (likelihood.mean(:logistic, linear), likelihood.mean(:logistic, -linear))
-    weight = min(min(size * yes, size * no), 1.0)
-    if size < 2.0 or weight < almost_none { continue }
-
-    variance = likelihood.information(:logistic, size, linear)
-    leverage = @leverage(row, variance)
-    pearson = likelihood.pearson(:logistic, yeses, size, linear)
-    tilt = (no - yes) * likelihood.score(:logistic, yeses, size, linear) / variance
-
-    // A small row has less room to vary than a count, so its term is stretched to match one.
-    expected = 1.0 - leverage * ((size - 1.0) / (size - leverage))
-    excess = (pearson - tilt - expected) * (size / (size - 1.0)).sqrt()
-    tally.add(weight * weight, leverage, variance, weight * weight * pearson, weight * excess)
-  }
-
-  // The rows that were left out may hold nearly all the degrees of freedom, and a chi-square with a
-  // sliver of one takes any misfit at all for a surprise.
-  if tally.degrees > 0.0 { @variation(tally, least_degrees: 1.0) } else { none }
-}
-
-// Nearer to 1 than this, what a leverage leaves of a row's degree of freedom is rounding error.
-const most_leverage = 1.0 - 1e-8
-
-// How much of its degree of freedom the fit takes from a row that has this weight.
-fn Model.leverage(self, row: Int, weight: F64) -> F64 {
-  root = weight.sqrt()
-  spread = @information.spread(@problem.columns.map(column => root * column[row]))
-  min(spread * spread, most_leverage)
 }

@@ -54,6 +54,14 @@ test "several events in a row that expects almost none get a warning" {
   expect glm.fit(:poisson, [], usual + [2.0], hours).overdispersion() is not none
 }
 
+test "events in a row whose expected count is too small for a float don't overflow the warning" {
+  // The last row adds the square of its count, 9, and next to nothing to the degrees of freedom.
+  sample = Sample { family: :poisson, predictors: [], outcomes: [4, 5, 3] }
+  expect agree(quoted(Sample { ..sample, exposures: [1, 1, 1e-320] }).first_items(1), [
+    9.0 + 5.0 / 6.0,
+  ])
+}
+
 test "an exact fit gets no warning from the degrees of freedom of rows that expect nothing" {
   counts = [F64(each(1..40)), 0.0, 0.0]
   brief = each(1e-4, 1e-12, 1e-17, 1e-300)
