@@ -27,6 +27,7 @@ fn separating_columns(take rows: RoundedRows) -> List<Int>? {
 
   // One predictor by itself isn't a combination, so it gets no allowance for rounding.
   if needed is [only] and rows.roundings[only] > 0.0 {
+    // allow(may-not-terminate): each call makes one more column exact, until none is left.
     return separating_columns(rows.with_exact_column(only))
   }
 
