@@ -108,7 +108,9 @@ pub fn fit(
 
   // Every impossible outcome is reported, even in a row that's about to be skipped.
   input.check_outcomes(family, outcomes, sizes, may_be_missing: true)
-  missing.check_lengths(predictors, exposures, sizes, outcomes.size)
+
+  // Until the lists line up, there's no telling which values belong to an incomplete row.
+  input.check_lengths(predictors, exposures, sizes, outcomes.size)
   rows = CompleteRows(predictors, outcomes, exposures, sizes)
   fit_rows(
     family, rows.predictors, rows.outcomes, rows.exposures, max_steps, rows.sizes, rows.skipped,
@@ -131,9 +133,10 @@ fn fit_rows(
   input.check_predictors(predictors, outcomes.size)
   offsets = input.checked_offsets(exposures, outcomes.size)
   row_sizes = input.checked_sizes(sizes, outcomes.size)
+  proof separation.same_with_row_sizes(family, predictors, outcomes, sizes, row_sizes)
 
   // This comes before the checks of the columns as a whole, so that they can't hide its names.
-  separation.check_each_predictor(family, predictors, outcomes, sizes)
+  separation.check_each_predictor(family, predictors, outcomes, row_sizes)
   input.check_row_count(family, predictors.size, outcomes.size)
 
   scalings = predictors.map(predictor => Scaling(predictor))

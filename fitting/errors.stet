@@ -43,13 +43,13 @@ InputError is Shown {
       :impossible_outcomes(family, rows) =>
         "a {family.name} outcome must be {allowed_outcomes(family)}, but isn't in {row_list(rows)}"
       :repeated_name(name) => "the predictor '{name}' is given more than once"
-      :wrong_predictor_length(name, length) => "the predictor '{name}' has {mismatch(length)}"
+      :wrong_predictor_length(name, length) => "the predictor '{name}' has {length_text(length)}"
       :predictor_not_finite(name, rows) =>
         "the predictor '{name}' isn't a finite number in {row_list(rows)}"
-      :wrong_exposure_length(length) => "the exposures have {mismatch(length)}"
+      :wrong_exposure_length(length) => "the exposures have {length_text(length)}"
       :impossible_exposures(rows) =>
         "an exposure must be a finite number above 0, but isn't in {row_list(rows)}"
-      :wrong_size_length(length) => "the sizes have {mismatch(length)}"
+      :wrong_size_length(length) => "the sizes have {length_text(length)}"
       :impossible_sizes(rows) =>
         "a size must be a whole number, 1 or more, but isn't in {row_list(rows)}"
       :redundant_predictor(name) =>
@@ -71,6 +71,6 @@ fn row_list(rows: [Int]) -> Text {
   "{noun} {numbers} and {rows.size - rows_in_message} more"
 }
 
-fn mismatch(length: Length) -> Text {
+fn length_text(length: Length) -> Text {
   "{length.found.with_noun("value", "values")} for {length.expected.with_noun("row", "rows")}"
 }

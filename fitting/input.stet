@@ -99,6 +99,48 @@ fn most_cases(sizes: [F64]?, row_count: Size, at: Int) -> F64 {
 
 fn is_size(value: F64) -> Bool { is_count(value) and value >= 1.0 }
 
+pub spec fn line_up(
+  predictors: [Predictor],
+  exposures: [F64]?,
+  sizes: [F64]?,
+  row_count: Int,
+) -> Bool {
+  (every predictor in predictors { predictor.values.size == row_count })
+    and (if exposures is some(given) { given.size == row_count })
+    and (if sizes is some(given) { given.size == row_count })
+}
+
+// Checks only the lengths. Each list's own check begins with the same one.
+pub fn check_lengths(predictors: [Predictor], exposures: [F64]?, sizes: [F64]?, row_count: Size) {
+  claim succeeds == line_up(predictors, exposures, sizes, row_count)
+  claim never fails InputError.impossible_outcomes(_, _)
+
+  for predictor in predictors { check_predictor_length(predictor, row_count) }
+  check_exposure_length(exposures, row_count)
+  check_size_length(sizes, row_count)
+}
+
+fn check_predictor_length(predictor: Predictor, row_count: Size) {
+  length = wrong_length(predictor.values, row_count) else return
+  fail InputError.wrong_predictor_length(predictor.name, length)
+}
+
+fn check_exposure_length(exposures: [F64]?, row_count: Size) {
+  length = wrong_length(exposures, row_count) else return
+  fail InputError.wrong_exposure_length(length)
+}
+
+fn check_size_length(sizes: [F64]?, row_count: Size) {
+  length = wrong_length(sizes, row_count) else return
+  fail InputError.wrong_size_length(length)
+}
+
+// Returns none if the list has a value for each row, or wasn't given.
+fn wrong_length(values: [F64]?, row_count: Size) -> Length? {
+  found = try values?.size
+  if found == row_count { none } else { Length { expected: row_count, found } }
+}
+
 pub spec fn are_valid_sizes(sizes: [F64]?, row_count: Int) -> Bool {
   given = sizes else return true
   given.size == row_count and every size in given { is_valid_size(size) }
@@ -116,11 +158,8 @@ pub fn checked_sizes(sizes: [F64]?, row_count: Size) -> List<F64> {
   claim succeeds == are_valid_sizes(sizes, row_count)
   claim if succeeds { are_sizes_of(result, sizes, row_count) }
 
+  check_size_length(sizes, row_count)
   given = sizes else return List.filled(row_count, 1.0)
-  if given.size != row_count {
-    fail InputError.wrong_size_length(Length { expected: row_count, found: given.size })
-  }
-
   rows = rows_where(row_count, at => not is_size(given[at]))
   if not rows.is_empty() { fail InputError.impossible_sizes(rows) }
   given
@@ -141,13 +180,7 @@ pub fn check_predictors(predictors: [Predictor], row_count: Size) {
   for at, predictor in predictors {
     Predictor { name, values } = predictor
     if predictors[..at].any(earlier => earlier.name == name) { fail InputError.repeated_name(name) }
-    if values.size != row_count {
-      fail InputError.wrong_predictor_length(name, Length {
-        expected: row_count,
-        found: values.size,
-      })
-    }
-
+    check_predictor_length(predictor, row_count)
     if not values.all(value => value.is_finite()) {
       fail InputError.predictor_not_finite(
         name,
@@ -181,11 +214,8 @@ pub fn checked_offsets(exposures: [F64]?, row_count: Size) -> List<F64> {
   claim succeeds == are_valid_exposures(exposures, row_count)
   claim if succeeds { are_offsets_of(result, exposures, row_count) }
 
+  check_exposure_length(exposures, row_count)
   given = exposures else return List.filled(row_count, 0.0)
-  if given.size != row_count {
-    fail InputError.wrong_exposure_length(Length { expected: row_count, found: given.size })
-  }
-
   rows = rows_where(row_count, at => not (given[at].is_finite() and given[at] > 0.0))
   if not rows.is_empty() { fail InputError.impossible_exposures(rows) }
   given.map(exposure => exposure.ln())

@@ -34,6 +34,22 @@ test "yeses have no upper limit where a size is bad, or the sizes have the wrong
   ) fails :impossible_outcomes(:logistic, [2])
 }
 
+test "each list that's given needs a value for each row" {
+  (right, wrong) = ([1.0, nan], each<List<F64>>([], [nan], [1, 2, nan]))
+  x = Predictor { name: "x", values: right }
+  length = Length { expected: 2, found: wrong.size }
+  expect check_lengths([x], right, right, 2) succeeds
+  expect check_lengths([], none, none, 2) succeeds
+  expect check_lengths(
+    [x, Predictor { name: "z", values: wrong }],
+    none,
+    none,
+    2,
+  ) fails :wrong_predictor_length("z", found) and found == length
+  expect check_lengths([x], wrong, right, 2) fails :wrong_exposure_length(found) and found == length
+  expect check_lengths([x], right, wrong, 2) fails :wrong_size_length(found) and found == length
+}
+
 test "a size is a whole number, 1 or more, and there's one for each row" {
   expect checked_sizes(none, 2) == [1.0, 1.0]
   expect checked_sizes([1.0, F64.max_value()], 2) == [1.0, F64.max_value()]

@@ -1,7 +1,6 @@
 // Leaves out the rows that have a missing value, which is a NaN.
 
-import ./errors { InputError, Length }
-import ./input { Predictor, rows_where }
+import ./input { Predictor, line_up, rows_where }
 
 // The caller's lists without their incomplete rows. `kept` has the number that each remaining row
 // had, counting from 1, and `skipped` has the numbers of the others.
@@ -12,36 +11,6 @@ pub data CompleteRows {
   sizes: List<F64>?,
   kept: List<Int>,
   skipped: List<Int>,
-}
-
-pub spec fn line_up(
-  predictors: [Predictor],
-  exposures: [F64]?,
-  sizes: [F64]?,
-  row_count: Int,
-) -> Bool {
-  (every predictor in predictors { predictor.values.size == row_count })
-    and (if exposures is some(given) { given.size == row_count })
-    and (if sizes is some(given) { given.size == row_count })
-}
-
-// Until the lists line up, there's no telling which values belong to an incomplete row.
-pub fn check_lengths(predictors: [Predictor], exposures: [F64]?, sizes: [F64]?, expected: Size) {
-  claim succeeds == line_up(predictors, exposures, sizes, expected)
-
-  for predictor in predictors {
-    if mismatch(predictor.values, expected) is some(length) {
-      fail InputError.wrong_predictor_length(predictor.name, length)
-    }
-  }
-
-  if mismatch(exposures, expected) is some(length) { fail InputError.wrong_exposure_length(length) }
-  if mismatch(sizes, expected) is some(length) { fail InputError.wrong_size_length(length) }
-}
-
-fn mismatch(values: [F64]?, expected: Size) -> Length? {
-  found = try values?.size
-  if found == expected { none } else { Length { expected, found } }
 }
 
 spec fn is_missing(values: [F64]?, at: Int) -> Bool {

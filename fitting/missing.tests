@@ -25,19 +25,3 @@ test "a NaN of either sign is missing, and nothing else is" {
   values = [infinity, -infinity, 0.0, -1.0, nan, -nan]
   expect CompleteRows([Predictor { name: "x", values }], values, values, values).skipped == [5, 6]
 }
-
-test "each list that's given needs a value for each row" {
-  (right, wrong) = ([1.0, nan], each<List<F64>>([], [nan], [1, 2, nan]))
-  x = Predictor { name: "x", values: right }
-  length = Length { expected: 2, found: wrong.size }
-  expect check_lengths([x], right, right, 2) succeeds
-  expect check_lengths([], none, none, 2) succeeds
-  expect check_lengths(
-    [x, Predictor { name: "z", values: wrong }],
-    none,
-    none,
-    2,
-  ) fails :wrong_predictor_length("z", found) and found == length
-  expect check_lengths([x], wrong, right, 2) fails :wrong_exposure_length(found) and found == length
-  expect check_lengths([x], right, wrong, 2) fails :wrong_size_length(found) and found == length
-}

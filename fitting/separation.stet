@@ -7,7 +7,9 @@
 // noes loses both ways.
 
 import ./family { Family }
-import ./input { Predictor, are_valid_outcomes, are_valid_sizes, are_well_formed, size_of }
+import ./input {
+  Predictor, are_sizes_of, are_valid_outcomes, are_valid_sizes, are_well_formed, size_of,
+}
 
 pub type Separation =
   // Every outcome is yes, or every one is no or 0, so it's the intercept that has no finite value.
@@ -110,6 +112,23 @@ pub spec fn lists_splitters(
     }
 }
 
+// Filling in the default sizes changes no separation.
+pub proof fn same_with_row_sizes(
+  family: Family,
+  predictors: [Predictor],
+  outcomes: [F64],
+  sizes: [F64]?,
+  row_sizes: [F64],
+) {
+  require are_sizes_of(row_sizes, sizes, outcomes.size)
+
+  claim is_one_sided(family, outcomes, row_sizes) == is_one_sided(family, outcomes, sizes)
+  claim every predictor in predictors {
+    splits(family, predictor.values, outcomes, row_sizes)
+      == splits(family, predictor.values, outcomes, sizes)
+  }
+}
+
 pub fn loses_by_falling(outcome: F64) -> Bool { outcome != 0.0 }
 
 pub fn loses_by_rising(family: Family, outcome: F64, size: F64) -> Bool {
@@ -122,7 +141,7 @@ pub fn check_each_predictor(
   family: Family,
   predictors: [Predictor],
   outcomes: [F64],
-  sizes: [F64]?,
+  sizes: [F64],
 ) {
   proved require are_valid_outcomes(family, outcomes, sizes),
     are_valid_sizes(sizes, outcomes.size),
@@ -151,7 +170,7 @@ pub fn check_each_predictor(
 
 // Whether some threshold has the rows that can't fall on one side, and those that can't rise on the
 // other. Rows at the threshold stay where they are, so they may be of either kind.
-fn separates(family: Family, values: [F64], outcomes: [F64], sizes: [F64]?) -> Bool {
+fn separates(family: Family, values: [F64], outcomes: [F64], sizes: [F64]) -> Bool {
   claim if are_valid_outcomes(family, outcomes, sizes)
       and are_valid_sizes(sizes, outcomes.size)
       and not is_one_sided(family, outcomes, sizes)
@@ -166,10 +185,8 @@ fn separates(family: Family, values: [F64], outcomes: [F64], sizes: [F64]?) -> B
   varies and (others.high <= events.low or events.high <= others.low)
 }
 
-fn rising_losers(family: Family, outcomes: [F64], sizes: [F64]?) -> List<Bool> {
-  List.filled_by(outcomes.size, at => {
-    loses_by_rising(family, outcomes[at], if sizes is some(given) { given[at] } else { 1.0 })
-  })
+fn rising_losers(family: Family, outcomes: [F64], sizes: [F64]) -> List<Bool> {
+  List.filled_by(outcomes.size, at => loses_by_rising(family, outcomes[at], sizes[at]))
 }
 
 data Span { low: F64, high: F64 }
