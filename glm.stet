@@ -12,8 +12,9 @@ import ./fitting/input {
 }
 import ./fitting/missing { CompleteRows, are_row_numbers, is_incomplete }
 import ./fitting/model
+import ./fitting/problem { Problem }
 import ./fitting/separation { is_one_sided, lists_splitters, splits }
-import ./fitting/solver { Problem, never_rises }
+import ./fitting/solver { never_rises }
 
 pub type Family = families.Family
 pub type Predictor = input.Predictor

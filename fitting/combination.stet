@@ -7,8 +7,8 @@ import ./combination/search { search }
 import ./combination/tolerances { clear_share, most_blur }
 import ./design { Scaling, rounding_share }
 import ./least_squares { Triangle }
+import ./problem { Problem }
 import ./separation { Separation }
-import ./solver { Problem }
 
 // Fails if some predictors separate the outcomes, and names a set from which none can be left out.
 pub fn check_combinations(problem: Problem, scalings: [Scaling]) {

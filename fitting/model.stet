@@ -10,7 +10,8 @@ import ./family { Family }
 import ./input { Predictor, are_offsets_of, are_sizes_of, are_valid_exposures }
 import ./least_squares { Column, Triangle, axis, combine }
 import ./likelihood
-import ./solver { Descent, NotConverged, Problem, default_max_steps, never_rises }
+import ./problem { Problem }
+import ./solver { Descent, NotConverged, default_max_steps, never_rises }
 import ./tally { Quotient, Tally, Term }
 
 part deviance_tests, estimates, overdispersion, predictions, summary

@@ -5,35 +5,7 @@ import math
 import ./family { Family }
 import ./least_squares { Column, Triangle, add_multiple, axis, combine }
 import ./likelihood
-
-// What's to be fitted. The first column is the intercept's, and is all ones. Each outcome is the
-// total of as many cases as its row's size.
-pub data Problem {
-  family: Family,
-  columns: List<Column>,
-  outcomes: List<F64>,
-  sizes: List<F64>,
-  offsets: List<F64>,
-}
-
-pub fn Problem.with_columns(self, take columns: List<Column>) -> Problem {
-  Problem { family: @family, columns, outcomes: @outcomes, sizes: @sizes, offsets: @offsets }
-}
-
-pub fn Problem.linear_predictors(self, coefficients: [F64]) -> List<F64> {
-  combine(@columns, coefficients, @offsets)
-}
-
-// The sum is exact, since the error of a plain one grows with the number of rows that are alike,
-// and would hide gains that `rounding_error` says can be seen.
-pub fn Problem.deviance(self, coefficients: [F64]) -> F64 {
-  var rows = @linear_predictors(coefficients)
-  for at, edit row in rows {
-    row = likelihood.deviance(@family, @outcomes[at], @sizes[at], row)
-  }
-
-  math.exact_sum(rows)
-}
+import ./problem { Problem }
 
 // No deviance is above the one before it. A NaN after the first would make this false too.
 pub spec fn never_rises(deviances: [F64]) -> Bool {
