@@ -8,12 +8,12 @@ import ./errors { InputError }
 import ./input { Predictor }
 import ./least_squares { Column, Triangle, combine }
 
-// A predictor's value may be off by this share of its size, from being written in decimals or from
-// a little arithmetic. Centering makes the value smaller, and leaves its error as it was.
+// A predictor's value may be off by this share of its magnitude, from being written in decimals or
+// from a little arithmetic. Centering makes the value smaller, and leaves its error as it was.
 pub const rounding_share = 1e-15
 
-// How one predictor's values become its column. `largest` is the size of the largest, once it's
-// scaled and before it's centered.
+// How one predictor's values become its column. `largest` is the magnitude of the largest, once
+// it's scaled and before it's centered.
 pub data Scaling { name: Text, exponent: Int, center: F64, largest: F64 }
 
 // Scaling by a power of two is exact. The center is a median, which an outlier can't drag away from

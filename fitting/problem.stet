@@ -24,6 +24,11 @@ pub fn Problem.linear_predictors(self, coefficients: [F64]) -> List<F64> {
   combine(@columns, coefficients, @offsets)
 }
 
+// How far this change in the coefficients moves each row's linear predictor.
+pub fn Problem.moves(self, change: [F64]) -> List<F64> {
+  combine(@columns, change, List.filled(@outcomes.size, 0.0))
+}
+
 // The sum is exact, since the error of a plain one grows with the number of rows that are alike,
 // and would hide gains that the solver's `rounding_error` says can be seen.
 pub fn Problem.deviance(self, coefficients: [F64]) -> F64 {

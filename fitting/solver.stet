@@ -2,10 +2,10 @@
 
 import math
 
-import ./family { Family }
-import ./least_squares { Column, Triangle, add_multiple, axis, combine }
+import ./least_squares { Triangle, add_multiple, axis }
 import ./likelihood
 import ./problem { Problem }
+import ./separation { loses_by_falling, loses_by_rising }
 
 // No deviance is above the one before it. A NaN after the first would make this false too.
 pub spec fn never_rises(deviances: [F64]) -> Bool {
@@ -140,72 +140,101 @@ fn next_step(problem: Problem, descent: Descent) -> Step? {
   change = triangle.solve(gradient)
   if not (descent.deviance().is_finite() and change.all(each => each.is_finite())) { return none }
 
-  is_last = math.dot(gradient, change) <= rounding_error(problem, descent, scores, weights)
-    and is_short(columns, change, linear)
-    and is_trustworthy(columns, scores, linear, triangle)
-  Step { change: within_reach(problem, linear, change), is_last }
+  // The moves take a pass over every column, so they're only worked out if something needs them.
+  is_gain_hidden = math.dot(gradient, change) <= rounding_error(problem, descent, scores, weights)
+  has_reach = family == :logistic
+  if not (is_gain_hidden or has_reach) { return Step { change, is_last: false } }
+
+  moves = problem.moves(change)
+  fraction = if has_reach { fraction_within_reach(problem, linear, moves) } else { 1.0 }
+  is_last =
+    is_gain_hidden and is_short(moves, linear) and is_trustworthy(problem, scores, linear, triangle)
+  Step { change: change.map(each => fraction * each), is_last }
 }
+
+// A row may move against one of its cases until it's `reach_past_even` on the wrong side of even
+// odds, or by `least_reach` if that's more. From 1 on the wrong side, a row asks for a step of less
+// than 4. From 2, it can ask for one that's shortened too, and a yes and a no then swing back and
+// forth forever.
+const reach_past_even = 1.0
+const least_reach = 4.0
 
 // Among yeses and noes, a large group can gain enough to pay for a step that throws a small one far
 // to the wrong side. Its weight would vanish there, and no later step could bring it back. So this
-// shortens the step until no row moves against one of its cases by over |log odds| + 1, or 4 if
-// that's more. From 1 on the wrong side, a row asks for a step of less than 4. From 2, it can ask
-// for one that's shortened too, and a yes and a no then swing back and forth forever.
-fn within_reach(problem: Problem, linear: [F64], change: [F64]) -> List<F64> {
-  Problem { family, columns, outcomes, sizes, .. } = problem
-  if family != :logistic { return change }
-
+// gives the fraction of the step by which no row loses more than its reach.
+fn fraction_within_reach(problem: Problem, linear: [F64], moves: [F64]) -> F64 {
+  Problem { family, outcomes, sizes, .. } = problem
   var fraction = 1.0
-  for at, moved in combine(columns, change, List.filled(linear.size, 0.0)) {
-    loses = if moved > 0.0 { outcomes[at] < sizes[at] } else { outcomes[at] > 0.0 }
-    reach = max(linear[at].abs() + 1.0, 4.0)
+  for at, moved in moves {
+    loses = if moved > 0.0 {
+      loses_by_rising(family, outcomes[at], sizes[at])
+    } else {
+      loses_by_falling(outcomes[at])
+    }
+
+    reach = max(linear[at].abs() + reach_past_even, least_reach)
     if loses and moved.abs() > reach { fraction = min(fraction, reach / moved.abs()) }
   }
 
-  change.map(each => fraction * each)
+  fraction
 }
+
+// A row's deviance takes several operations, so the error of one is multiplied by this.
+const rounding_margin = 16.0
 
 // How far rounding may have moved the deviance, in its own sum and in the linear predictors. A gain
 // below this can't be seen, so it takes the place of a tolerance that the caller would have to
 // pick.
 fn rounding_error(problem: Problem, descent: Descent, scores: [F64], weights: [F64]) -> F64 {
-  // Each linear predictor is off by about epsilon times the size of its terms.
-  var terms = problem.offsets.map(offset => 1.0 + offset.abs())
+  // Each linear predictor is off by about epsilon times the magnitude of its terms.
+  var magnitudes = problem.offsets.map(offset => 1.0 + offset.abs())
   for at, column in problem.columns {
     coefficient = descent.coefficients[at]
-    for row, value in column { terms[row] += (coefficient * value).abs() }
+    for row, value in column { magnitudes[row] += (coefficient * value).abs() }
   }
 
   // A row that's fitted exactly has a score of 0, and still loses by the square of its error.
-  squares =
-    math.sum_of_pairs(terms, weights, (size, weight) => F64.epsilon() * weight * size * size)
-  16.0 * F64.epsilon() * (descent.deviance() + weighted_size(terms, scores) + squares)
+  squares = math.sum_of_pairs(magnitudes, weights, (magnitude, weight) => {
+    F64.epsilon() * weight * magnitude * magnitude
+  })
+
+  total = descent.deviance() + weighted_magnitude(magnitudes, scores) + squares
+  rounding_margin * F64.epsilon() * total
 }
 
-fn weighted_size(values: [F64], weights: [F64]) -> F64 {
+fn weighted_magnitude(values: [F64], weights: [F64]) -> F64 {
   math.sum_of_pairs(values, weights, (value, weight) => (value * weight).abs())
 }
 
+// A row's move is short if it's within `short_move`, plus `short_share` of its linear predictor.
+// The share allows for an outlier whose linear predictor is too large to have such fine digits.
+const short_move = 1e-3
+const short_share = 1e-6
+
 // A small gain isn't enough to stop on. While a coefficient runs off to infinity, or far toward it,
-// the gains vanish, but each step still moves some row's linear predictor by 1 or more. The second
-// term allows for an outlier whose linear predictor is so large that it has no digits at that size.
-fn is_short(columns: [Column], change: [F64], linear: [F64]) -> Bool {
-  moves = combine(columns, change, List.filled(linear.size, 0.0))
+// the gains vanish, but each step still moves some row's linear predictor by 1 or more.
+fn is_short(moves: [F64], linear: [F64]) -> Bool {
   for at, moved in moves {
-    if not (moved.abs() <= 1e-3 + 1e-6 * linear[at].abs()) { return false }
+    if not (moved.abs() <= short_move + short_share * linear[at].abs()) { return false }
   }
 
   true
 }
 
+// If a weighted column adds no more than this share of itself to the others, rounding has made the
+// triangle singular.
+const singular_tolerance = 1e-13
+
 // A step can also be short because rounding has wiped out the rows with tiny weights, either from
 // the triangle or from the gradient. So the gradient's worst rounding error has to give a short
 // step too.
-fn is_trustworthy(columns: [Column], scores: [F64], linear: [F64], triangle: Triangle) -> Bool {
+fn is_trustworthy(problem: Problem, scores: [F64], linear: [F64], triangle: Triangle) -> Bool {
+  columns = problem.columns
   errors = List.filled_by(columns.size, at => {
-    axis(columns.size, at, F64.epsilon() * weighted_size(columns[at], scores))
+    axis(columns.size, at, F64.epsilon() * weighted_magnitude(columns[at], scores))
   })
 
   worst = errors.max_by(error => triangle.spread(error)) else panic("the intercept has a column")
-  triangle.first_dependent(1e-13) is none and is_short(columns, triangle.solve(worst), linear)
+  triangle.first_dependent(singular_tolerance) is none
+    and is_short(problem.moves(triangle.solve(worst)), linear)
 }

@@ -1,5 +1,7 @@
 import random
 
+import ./family { Family }
+
 // A problem with one predictor and no exposures.
 fn line(family: Family, xs: [F64], outcomes: [F64]) -> Problem {
   Problem {
@@ -100,12 +102,12 @@ test "the solver doesn't converge once rounding has made its triangle singular" 
 }
 
 test "a step isn't trusted if its triangle is singular to rounding, even with no gradient" {
-  columns: List<Column> = [[1.0, 1.0, 1.0], [1.0, 1.0, 2.0]]
-  (scores, linear) = ([0.0; 3], [0.0; 3])
+  problem = line(:poisson, [1.0, 1.0, 2.0], [1.0; 3])
+  (columns, scores, linear) = (problem.columns, [0.0; 3], [0.0; 3])
 
   // Only the last row tells the two columns apart.
-  expect is_trustworthy(columns, scores, linear, Triangle(columns, [1.0, 1.0, 1e-24]))
-  expect not is_trustworthy(columns, scores, linear, Triangle(columns, [1.0, 1.0, 1e-28]))
+  expect is_trustworthy(problem, scores, linear, Triangle(columns, [1.0, 1.0, 1e-24]))
+  expect not is_trustworthy(problem, scores, linear, Triangle(columns, [1.0, 1.0, 1e-28]))
 }
 
 test "a step is the last only once its gain is lost in rounding, and is taken whole if it's safe" {
@@ -122,7 +124,7 @@ test "a step is the last only once its gain is lost in rounding, and is taken wh
 }
 
 // Whether a step is short if it moves a single row's linear predictor by this much.
-fn is_short_move(moved: F64, linear: F64) -> Bool { is_short([[1.0]], [moved], [linear]) }
+fn is_short_move(moved: F64, linear: F64) -> Bool { is_short([moved], [linear]) }
 
 test is_short_move {
   0.0009, 1.0    => true

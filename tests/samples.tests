@@ -76,7 +76,7 @@ pub fn runs(counts: [(Size, F64)]) -> List<F64> {
   counts.flat_map(((count, value)) => List.filled(count, value))
 }
 
-// Whether each number matches to within this share of its size.
+// Whether each number matches to within this share of its magnitude.
 pub fn agree(found: [F64], expected: [F64], tolerance: F64 = 1e-7) -> Bool {
   if found.size != expected.size { return false }
   for at, value in expected {
