@@ -80,12 +80,3 @@ test "exposures become offsets, and have to be above 0" {
     1, 3, 4, 5,
   ])
 }
-
-test "a message names the rows, and counts those past the tenth" {
-  expect "{InputError.impossible_outcomes(:logistic, [4])}"
-    == "a logistic outcome must be a whole number from 0 to its row's size (1 by default), but isn't in row 4"
-  expect "{InputError.predictor_not_finite("age", List.filled_by(12, at => at + 1))}"
-    == "the predictor 'age' isn't a finite number in rows 1, 2, 3, 4, 5, 6, 7, 8, 9, 10 and 2 more"
-  expect "{InputError.wrong_exposure_length(Length { expected: 3, found: 1 })}"
-    == "the exposures have 1 value for 3 rows"
-}

@@ -1,10 +1,8 @@
-import glm { DevianceTest }
+// Deviance tests of a model's predictors.
 
-import ./samples { agree, clotting, column, doctors, doses, exams, floats, rounded, table_of }
+import glm
 
-fn matches(found: DevianceTest, drop: F64, degrees: Int, p_value: F64) -> Bool {
-  found.degrees == degrees and agree([found.drop, found.p_value], [drop, p_value], 1e-6)
-}
+import ./samples { clotting, column, doctors, exams, floats, matches }
 
 test "tests against the null model match the reference" {
   expect matches(exams().fit().test_against_null(), 11.6661302937, 1, 0.000636482618522)
@@ -38,23 +36,4 @@ test "a predictor that adds nothing, or none at all, has a p-value of 1" {
   useless = glm.fit(:poisson, [column("x", [0, 0, 1, 1])], counts).test_without(["x"])
   expect useless.drop >= 0.0 and useless.p_value.is_near(1.0, 1e-6)
   expect glm.fit(:poisson, [], counts).test_against_null().p_value == 1.0
-}
-
-test "goodness of fit is tested for counts if degrees are left, and not for single answers or amounts" {
-  expect doctors().fit().test_goodness_of_fit() is some(found)
-    and matches(found, 69.1820803831, 7, 2.16135399203e-12)
-  expect each(exams(), clotting()).fit().test_goodness_of_fit() is none
-  expect glm.fit(:poisson, [], [3.0]).test_goodness_of_fit() is none
-}
-
-test "goodness of fit is tested for yeses if every size is 2 or more" {
-  expect doses().fit().test_goodness_of_fit() is some(found)
-    and found.degrees == 2
-    and rounded([found.drop, found.p_value]) == "1.3552 0.5078"
-
-  // There are enough large rows to make up for the few events that the first one expects.
-  (family, size) = (each(glm.Family.all), each(1, 2))
-  (xs, totals) = (List.filled_by(13, row => row), [1] + List.filled_by(12, row => 45 + row))
-  tested = table_of(family, xs, totals, [size] + List.filled(12, 100)).fit().test_goodness_of_fit()
-  expect (tested is not none) == (family == :poisson or (family == :logistic and size == 2))
 }

@@ -1,11 +1,30 @@
-// Which models get the goodness-of-fit test.
+// The goodness-of-fit test: its answers, and which models get it.
 
 import random
 
 import glm { Family, Predictor }
 
-import ./samples { floats, rounded, runs }
+import ./samples { clotting, doctors, doses, exams, floats, matches, rounded, runs, table_of }
 import ./simulation { draw_count, draw_yeses }
+
+test "goodness of fit is tested for counts if degrees are left, and not for single answers or amounts" {
+  expect doctors().fit().test_goodness_of_fit() is some(found)
+    and matches(found, 69.1820803831, 7, 2.16135399203e-12)
+  expect each(exams(), clotting()).fit().test_goodness_of_fit() is none
+  expect glm.fit(:poisson, [], [3.0]).test_goodness_of_fit() is none
+}
+
+test "goodness of fit is tested for yeses if every size is 2 or more" {
+  expect doses().fit().test_goodness_of_fit() is some(found)
+    and found.degrees == 2
+    and rounded([found.drop, found.p_value]) == "1.3552 0.5078"
+
+  // There are enough large rows to make up for the few events that the first one expects.
+  (family, size) = (each(Family.all), each(1, 2))
+  (xs, totals) = (List.filled_by(13, row => row), [1] + List.filled_by(12, row => 45 + row))
+  tested = table_of(family, xs, totals, [size] + List.filled(12, 100)).fit().test_goodness_of_fit()
+  expect (tested is not none) == (family == :poisson or (family == :logistic and size == 2))
+}
 
 test "there's no test where rows expect too few events" {
   counts = runs([(368, 0.0), (368, 1.0), (184, 2.0), (61, 3.0), (15, 4.0), (4, 5.0)])

@@ -1,11 +1,12 @@
-// Groups that each have yeses and noes, and a coefficient of their own, always have a best fit.
+// Groups that each have a coefficient of their own always have a best fit, so long as each has both
+// yeses and noes, or some events.
 
 import random
 
-import glm { Predictor }
+import glm { Family }
 
 import ./indicators { indicators }
-import ./samples { Sample, agree, column, floats, runs, shown }
+import ./samples { Sample, agree, floats, shown }
 
 test "a yes and a no with different exposures fit beside a large group with few yeses" {
   sample = Sample {
@@ -108,7 +109,7 @@ test "a huge group that's fitted to the last digit doesn't keep a small one from
 }
 
 test "each of many tables of a huge group and a smaller one gets its ratio, in any family" {
-  family = each(glm.Family.all)
+  family = each(Family.all)
   var rng = random.new(1)
   for _ in 0..40_000 {
     sizes = [1e9 * (1e3).pow(rng.float()), 10.0 * (1e3).pow(rng.float())].map(size => size.floor())
@@ -121,4 +122,26 @@ test "each of many tables of a huge group and a smaller one gets its ratio, in a
     model = glm.fit(family, indicators([0, 1, 0, 1]), totals + totals, sizes: sizes + sizes)
     expect model.coefficients()[1].is_near((averages[1] / averages[0]).ln(), 1e-7)
   }
+}
+
+// Fits a predictor for each row but the first, and checks that each row gets its own average.
+fn fits_each_row(family: Family, totals: [F64], sizes: [F64]) -> Bool {
+  groups = indicators(List.filled_by(sizes.size, row => row))
+  found = glm.fit(family, groups, totals, sizes: sizes).predict(groups).map(each => each.value)
+  agree(found, List.filled_by(sizes.size, row => totals[row] / sizes[row]), 1e-6)
+}
+
+test "a small group with many yeses fits beside huge ones with few" {
+  expect fits_each_row(:logistic, [1200.0, 1e6, 9.0], [1e9, 1e9, 20.0])
+}
+
+test "groups fit, however their sizes and their rates differ" (seed: u32) {
+  var rng = random.new(seed)
+  sizes = List.filled_by(2 + rng.below(8), _ => 1.0 + (1e12).pow(rng.float()).floor())
+  totals = sizes.map(size => {
+    few = (size - 1.0).pow(rng.float()).floor()
+    if rng.below(4) == 0 { size - few } else { few }
+  })
+
+  expect fits_each_row(each(Family.logistic, Family.poisson), totals, sizes)
 }

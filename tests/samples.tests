@@ -2,7 +2,7 @@
 
 import random
 
-import glm { Family, Interval, Model, Predictor }
+import glm { DevianceTest, Family, Interval, Model, Predictor }
 
 pub data Sample {
   family: Family,
@@ -84,6 +84,11 @@ pub fn agree(found: [F64], expected: [F64], tolerance: F64 = 1e-7) -> Bool {
   }
 
   true
+}
+
+// Whether a deviance test has these figures.
+pub fn matches(found: DevianceTest, drop: F64, degrees: Int, p_value: F64) -> Bool {
+  found.degrees == degrees and agree([found.drop, found.p_value], [drop, p_value], 1e-6)
 }
 
 // A table with one predictor, named x.

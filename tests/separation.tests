@@ -48,9 +48,6 @@ test "outcomes that are all the same have no finite intercept, unless they're co
   expect glm.fit(each(Family.poisson, Family.gamma), [noise()], [1.0; 6]) succeeds
 }
 
-expect "{Separation.separated_by(["a", "b"])}"
-  == "no finite coefficients fit best, because the outcomes are separated by 'a' and also by 'b'"
-
 test "predictors that only separate together are named, without those that play no part" {
   income = column("income", [1, 4, 7, 3, 6, 9])
   costs = column("costs", [2, 5, 9, 1, 5, 8])

@@ -1,10 +1,7 @@
 // Tables whose rows stand for many cases.
 
-import random
-
 import glm { Family, Length, Predictor }
 
-import ./indicators { indicators }
 import ./samples { Sample, agree, column, doses, floats, rounded, shown, table_of }
 
 test "a dose table gets the answers of its cases, and a deviance and dispersion of its own" {
@@ -76,26 +73,4 @@ test "a fixed price doesn't depend on an unrelated predictor, however many bills
   bills = hours.map(each => 12.5 * each * size)
   model = glm.fit(:gamma, [column("floor", [4, 0, 9, 1])], bills, hours, sizes: [size; 4])
   expect model.estimates()[0].p_value > 0.5 and model.test_against_null().p_value > 0.5
-}
-
-// Fits a predictor for each row but the first, and checks that each row gets its own average.
-fn fits_each_row(family: Family, totals: [F64], sizes: [F64]) -> Bool {
-  groups = indicators(List.filled_by(sizes.size, row => row))
-  found = glm.fit(family, groups, totals, sizes: sizes).predict(groups).map(each => each.value)
-  agree(found, List.filled_by(sizes.size, row => totals[row] / sizes[row]), 1e-6)
-}
-
-test "a small group with many yeses fits beside huge ones with few" {
-  expect fits_each_row(:logistic, [1200.0, 1e6, 9.0], [1e9, 1e9, 20.0])
-}
-
-test "groups fit, however their sizes and their rates differ" (seed: u32) {
-  var rng = random.new(seed)
-  sizes = List.filled_by(2 + rng.below(8), _ => 1.0 + (1e12).pow(rng.float()).floor())
-  totals = sizes.map(size => {
-    few = (size - 1.0).pow(rng.float()).floor()
-    if rng.below(4) == 0 { size - few } else { few }
-  })
-
-  expect fits_each_row(each(Family.logistic, Family.poisson), totals, sizes)
 }

@@ -1,4 +1,4 @@
-// Fits that skip the rows with a missing value.
+// Worked examples of fits that skip the rows with a missing value.
 
 import glm { Family, Length, Predictor }
 
@@ -141,16 +141,17 @@ test "an impossible outcome is reported even in an incomplete row" {
   expect yeses.fit_skipping() fails :impossible_outcomes(:logistic, [2, 3])
 }
 
-test "a fit that skips rows still refuses a count of -1, and still runs out of steps" {
-  x = Predictor { name: "x", values: [hole, 1, 2, 3] }
-  expect glm.fit(:poisson, [x], [-1, 5, 4, 8], skip_incomplete: true) fails :impossible_outcomes(
-    :poisson,
-    [1],
-  )
+test "a count of -1 is refused in a row that has no predictor" {
+  counts = with_x(:poisson, [hole, 1, 2, 3], [-1, 5, 4, 8])
+  expect counts.fit_skipping() fails :impossible_outcomes(:poisson, [1])
+}
+
+test "a fit that skips rows can still run out of steps" {
+  Sample { family, predictors, outcomes, .. } = with_x(:poisson, [hole, 1, 2, 3], [3, 5, 40, 800])
   expect glm.fit(
-    :poisson,
-    [x],
-    [3, 5, 40, 800],
+    family,
+    predictors,
+    outcomes,
     max_steps: 1,
     skip_incomplete: true,
   ) fails glm.NotConverged { reason: :step_limit, .. }
