@@ -202,6 +202,6 @@ test "beside an outlier, the right combination is named at least 98 times in 100
     if grid.verdict() is :separated(cause) and causes.has(cause) { named += 1 }
   }
 
-  // Rounding hides a tie from the search about once in 500, as NOTES.md says.
+  // Rounding hides a tie from the search about once in 500, as README.md says.
   expect named >= 98
 }
