@@ -99,6 +99,7 @@ fn descend(problem: Problem, start: [F64], max_steps: Size) -> Descent {
 
   var descent = Descent { coefficients: start, deviances: [problem.deviance(start)] }
   for _ in 0..max_steps {
+    // A step records the deviance of its own coefficients, and only a finite one is stepped from.
     invariant descent.is_measured_on(problem)
     invariant descent.deviances.size == 1 or descent.is_sound()
 
